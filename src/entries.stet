@@ -1,0 +1,29 @@
+// What programs send to the logbook, and what it keeps.
+import json { Json }
+
+// A registration or a competition number. It has one spelling, so that "k8" can't be a second K8.
+pub type Glider = Text where is_glider(it), "has to be 1 to 16 capital letters, digits or hyphens"
+
+fn is_glider(name: Str) -> Bool {
+  1 <= name.size <= 16 and name.bytes.all(c => c is 'A'..='Z' | '0'..='9' | '-')
+}
+
+// An id, a name or a reason.
+pub type Label = Text where 1 <= it.size <= 200, "has to be 1 to 200 bytes long"
+
+// A takeoff or a landing. The sender always gives the time. If the daemon's clock supplied it, a
+// landing that was retried an hour later could close the glider's next flight.
+pub data Report { glider: Glider, at: Moment, pilot: Label? = none }
+
+pub type Action = takeoff(Report) | landing(Report)
+
+// The sender chooses `id`, and uses it again when it retries.
+pub data Request { id: Label, action: Action }
+
+// Who sent an entry, according to the operating system.
+pub data Sender { program: Label, process: Int }
+
+pub data Entry { sender: Sender, received: Moment, request: Request }
+
+pub Action is Json { tag = :member("type") }
+pub Request is Json

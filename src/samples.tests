@@ -1,0 +1,27 @@
+// Entries for the other tests to use.
+import ./book { Book }
+import ./entries { Action, Entry, Report, Request, Sender }
+
+// A time on 1 March 2027, in UTC.
+pub fn at(hour: Int, minute: Int) -> Moment {
+  Moment.from_seconds(1_803_859_200) + 1h * hour + 1m * minute
+}
+
+pub fn takeoff(glider: Str, time: Moment) -> Action { :takeoff(Report { glider, at: time }) }
+
+pub fn landing(glider: Str, time: Moment) -> Action { :landing(Report { glider, at: time }) }
+
+// An entry that arrives late in the evening.
+pub fn entry(id: Str, action: Action, program: Str = "screen") -> Entry {
+  Entry {
+    sender: Sender { program, process: 100 },
+    received: at(23, 0),
+    request: Request { id, action },
+  }
+}
+
+pub fn book_of(actions: [Action]) -> Book {
+  var logbook = Book.new()
+  for i, action in actions { _ = logbook.add(entry("id-{i}", action)) }
+  logbook
+}
