@@ -1,12 +1,15 @@
 // The logbook in memory. Entries are numbered from 1, and are never changed or removed.
-import ./entries { Entry }
+import ./entries { Action, Correction, Entry, Glider, Report }
+import ./flights { Kind, Movement, Outcome }
 
-pub type Refusal = id_taken(Int)
+pub type Refusal = id_taken(Int) | no_such_movement(Int) | nothing_to_change
 
 pub Refusal is Shown {
   fn text(self) -> Text {
     match self {
       :id_taken(number) => "this program already used that id for entry {number}, which differs"
+      :no_such_movement(number) => "entry {number} isn't a takeoff or a landing, or was withdrawn"
+      :nothing_to_change => "a correction needs a glider, a time or a pilot"
     }
   }
 }
@@ -21,7 +24,12 @@ fn identity(entry: Entry) -> Identity {
   Identity { program: entry.sender.program, id: entry.request.id }
 }
 
-pub type Book { pub readonly entries: List<Entry> = [], positions: Map<Identity, Size> = Map() }
+pub type Book {
+  pub readonly entries: List<Entry> = [],
+  positions: Map<Identity, Size> = Map(),
+  // The takeoffs and landings that haven't been withdrawn, by number and as corrected.
+  pub readonly movements: Map<Int, Movement> = Map(),
+}
   // An entry appears once.
   claim every i in 0..@entries.size {
     every j in 0..i { identity(@entries[i]) != identity(@entries[j]) }
@@ -45,9 +53,26 @@ pub fn Book.review(self, entry: Entry) -> Review {
       and @entries[number - 1].request == entry.request
   }
 
-  position = @positions.get(identity(entry)) else return :fresh
-  if @entries[position].request == entry.request { return :repeat(position + 1) }
-  :refused(:id_taken(position + 1))
+  if @positions.get(identity(entry)) is some(position) {
+    if @entries[position].request == entry.request { return :repeat(position + 1) }
+    return :refused(:id_taken(position + 1))
+  }
+
+  if objection(@movements, entry) is some(refusal) { :refused(refusal) } else { :fresh }
+}
+
+// A takeoff or a landing is never refused, however odd it looks. It goes on the sheet.
+fn objection(movements: Map<Int, Movement>, entry: Entry) -> Refusal? {
+  match entry.request.action {
+    :takeoff(_) | :landing(_) => none
+    :correct(Correction { glider: none, at: none, pilot: none, .. }) => :nothing_to_change
+    :correct(correction) => missing(movements, correction.entry)
+    :withdraw(withdrawal) => missing(movements, withdrawal.entry)
+  }
+}
+
+fn missing(movements: Map<Int, Movement>, number: Int) -> Refusal? {
+  if movements.has(number) { none } else { :no_such_movement(number) }
 }
 
 // Returns the entry's number.
@@ -56,6 +81,54 @@ pub fn Book.add(edit self, take entry: Entry) -> Int {
   claim @entries == old @entries + [old entry] and result == @entries.size
 
   @positions[identity(entry)] = @entries.size
+  apply(edit @movements, entry, @entries.size + 1)
   @entries.push(entry)
   @entries.size
+}
+
+fn apply(edit movements: Map<Int, Movement>, entry: Entry, number: Int) {
+  match entry.request.action {
+    :takeoff(report) => movements[number] = movement_of(:takeoff, report, entry, number)
+    :landing(report) => movements[number] = movement_of(:landing, report, entry, number)
+    :correct(correction) => correct(edit movements[correction.entry], correction, entry.received)
+    :withdraw(withdrawal) => _ = movements.swap_remove(withdrawal.entry)
+  }
+}
+
+fn movement_of(kind: Kind, report: Report, entry: Entry, number: Int) -> Movement {
+  Movement {
+    number,
+    program: entry.sender.program,
+    kind,
+    glider: report.glider,
+    at: report.at,
+    pilot: report.pilot,
+    reported: entry.received,
+  }
+}
+
+fn correct(edit movement: Movement, correction: Correction, received: Moment) {
+  if correction.glider is some(glider) { movement.glider = glider }
+  if correction.pilot is some(pilot) { movement.pilot = pilot }
+  if correction.at is some(time) {
+    movement.at = time
+    movement.reported = received
+  }
+}
+
+// One glider's flights, and its landings that wait for a person.
+pub fn Book.outcome_for(self, glider: Glider) -> Outcome {
+  flights.match_up(@movements.values().filter(movement => movement.glider == glider))
+}
+
+// The same for every glider.
+pub fn Book.outcome(self) -> Outcome {
+  var all = Outcome {}
+  for _, movements in @movements.values().group_by(movement => movement.glider) {
+    outcome = flights.match_up(movements)
+    all.flights.extend(outcome.flights)
+    all.held.extend(outcome.held)
+  }
+
+  all
 }

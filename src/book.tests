@@ -1,5 +1,10 @@
 import ./entries { Sender }
-import ./samples { at, book_of, entry, landing, takeoff }
+import ./samples { at, book_of, correction, entry, landing, takeoff, withdrawal }
+
+fn open_flights(actions: [Action]) -> List<Int> {
+  all = book_of(actions).outcome().flights
+  all.filter(flight => flight.landing is none).map(flight => flight.takeoff.number).sorted()
+}
 
 test "entries are numbered in the order that they arrive" {
   var logbook = Book.new()
@@ -27,4 +32,58 @@ test "an id can't be used for something else" {
 test "each program has its own ids" {
   logbook = book_of([takeoff("K8", at(10, 0))])
   expect logbook.review(entry("id-0", takeoff("K13", at(10, 5)), program: "tow")) == :fresh
+}
+
+test "a landing only closes its own glider's flight" {
+  day = [takeoff("K8", at(10, 0)), takeoff("K13", at(10, 5)), landing("K8", at(10, 30))]
+  expect open_flights(day) == [2]
+  expect book_of(day).outcome_for("K8").flights.map(flight => flight.landing?.number) == [3]
+}
+
+test "correcting a landing's glider reopens one flight and closes the other" {
+  day = [takeoff("K8", at(10, 0)), takeoff("K13", at(10, 5)), landing("K8", at(10, 30))]
+  expect open_flights(day + [correction(3, glider: "K13")]) == [1]
+}
+
+test "a corrected time is matched afresh" {
+  day = [takeoff("K8", at(10, 0)), landing("K8", at(9, 30))]
+  expect open_flights(day) == [1]
+  expect open_flights(day + [correction(2, time: at(10, 30))]) == []
+  expect open_flights(day + [correction(2, time: at(10, 30)), correction(1, time: at(11, 0))])
+    == [1]
+}
+
+test "a landing that was dated ahead stays in doubt until its time is given again" {
+  var logbook = book_of([takeoff("K8", at(22, 0)), landing("K8", at(23, 30))])
+  _ = logbook.add(Entry { ..entry("a", correction(2, glider: "K8")), received: at(24, 0) })
+  expect logbook.outcome().held.size == 1
+  _ = logbook.add(Entry { ..entry("b", correction(2, time: at(23, 30))), received: at(24, 0) })
+  expect logbook.outcome().held.is_empty()
+}
+
+test "withdrawing a landing reopens its flight" {
+  expect open_flights([takeoff("K8", at(10, 0)), landing("K8", at(10, 30)), withdrawal(2)]) == [1]
+}
+
+test "withdrawing a second report of a takeoff lets the landing close the first" {
+  day = [takeoff("K8", at(10, 0)), takeoff("K8", at(10, 1)), landing("K8", at(10, 30))]
+  expect open_flights(day) == [1, 2]
+  expect open_flights(day + [withdrawal(2)]) == []
+}
+
+test "only a takeoff or a landing that still stands can be changed" {
+  logbook = book_of([takeoff("K8", at(10, 0)), withdrawal(1)])
+  number = each(-1, 0, 1, 2, 3)
+  action = each(withdrawal(number), correction(number, glider: "K13"))
+  expect logbook.review(entry("new", action)) == :refused(:no_such_movement(number))
+}
+
+test "a correction has to change something" {
+  logbook = book_of([takeoff("K8", at(10, 0))])
+  expect logbook.review(entry("new", correction(1))) == :refused(:nothing_to_change)
+}
+
+test "a retried withdrawal is a repeat, although its takeoff is gone" {
+  logbook = book_of([takeoff("K8", at(10, 0)), withdrawal(1)])
+  expect logbook.review(entry("id-1", withdrawal(1))) == :repeat(2)
 }

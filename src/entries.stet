@@ -15,7 +15,19 @@ pub type Label = Text where 1 <= it.size <= 200, "has to be 1 to 200 bytes long"
 // landing that was retried an hour later could close the glider's next flight.
 pub data Report { glider: Glider, at: Moment, pilot: Label? = none }
 
-pub type Action = takeoff(Report) | landing(Report)
+// Changes the takeoff or the landing that has the number `entry`.
+pub data Correction {
+  entry: Int,
+  reason: Label,
+  glider: Glider? = none,
+  at: Moment? = none,
+  pilot: Label? = none,
+}
+
+// Says that a takeoff or a landing didn't happen, or is in the book twice.
+pub data Withdrawal { entry: Int, reason: Label }
+
+pub type Action = takeoff(Report) | landing(Report) | correct(Correction) | withdraw(Withdrawal)
 
 // The sender chooses `id`, and uses it again when it retries.
 pub data Request { id: Label, action: Action }

@@ -1,6 +1,6 @@
 // Entries for the other tests to use.
 import ./book { Book }
-import ./entries { Action, Entry, Report, Request, Sender }
+import ./entries { Action, Correction, Entry, Report, Request, Sender, Withdrawal }
 
 // A time on 1 March 2027, in UTC.
 pub fn at(hour: Int, minute: Int) -> Moment {
@@ -10,6 +10,14 @@ pub fn at(hour: Int, minute: Int) -> Moment {
 pub fn takeoff(glider: Str, time: Moment) -> Action { :takeoff(Report { glider, at: time }) }
 
 pub fn landing(glider: Str, time: Moment) -> Action { :landing(Report { glider, at: time }) }
+
+pub fn correction(number: Int, glider: Text? = none, time: Moment? = none) -> Action {
+  :correct(Correction { entry: number, reason: "mistyped", glider, at: time })
+}
+
+pub fn withdrawal(number: Int) -> Action {
+  :withdraw(Withdrawal { entry: number, reason: "entered twice" })
+}
 
 // An entry that arrives late in the evening.
 pub fn entry(id: Str, action: Action, program: Str = "screen") -> Entry {
