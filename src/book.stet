@@ -1,8 +1,20 @@
 // The logbook in memory. Entries are numbered from 1, and are never changed or removed.
-import ./entries { Action, Correction, Entry, Glider, Report }
+import ./entries { Action, Correction, Entry, Glider, Pairing, Report }
 import ./flights { Kind, Movement, Outcome }
 
-pub type Refusal = id_taken(Int) | no_such_movement(Int) | nothing_to_change
+pub type Refusal =
+  | id_taken(Int)
+  | no_such_movement(Int)
+  | nothing_to_change
+  | needs_a_person
+  | impossible_pair(Mismatch)
+
+pub table Mismatch | reason: Str {
+  wrong_kinds      | "a pair is a takeoff and then a landing"
+  two_gliders      | "those are two different gliders, so correct the wrong one first"
+  backward         | "that landing is earlier than that takeoff"
+  in_the_future    | "that landing's time hasn't come yet"
+}
 
 pub Refusal is Shown {
   fn text(self) -> Text {
@@ -10,6 +22,8 @@ pub Refusal is Shown {
       :id_taken(number) => "this program already used that id for entry {number}, which differs"
       :no_such_movement(number) => "entry {number} isn't a takeoff or a landing, or was withdrawn"
       :nothing_to_change => "a correction needs a glider, a time or a pilot"
+      :needs_a_person => "only an attended program may pair, withdraw or change the glider"
+      :impossible_pair(mismatch) => mismatch.reason
     }
   }
 }
@@ -63,12 +77,39 @@ pub fn Book.review(self, entry: Entry) -> Review {
 
 // A takeoff or a landing is never refused, however odd it looks. It goes on the sheet.
 fn objection(movements: Map<Int, Movement>, entry: Entry) -> Refusal? {
+  if needs_a_person(entry.request.action) and not entry.sender.is_attended {
+    return :needs_a_person
+  }
+
   match entry.request.action {
     :takeoff(_) | :landing(_) => none
     :correct(Correction { glider: none, at: none, pilot: none, .. }) => :nothing_to_change
     :correct(correction) => missing(movements, correction.entry)
     :withdraw(withdrawal) => missing(movements, withdrawal.entry)
+    :pair(pairing) => {
+      takeoff = movements.get(pairing.takeoff) else return :no_such_movement(pairing.takeoff)
+      landing = movements.get(pairing.landing) else return :no_such_movement(pairing.landing)
+      :impossible_pair(try mismatch(takeoff, landing, entry.received))
+    }
   }
+}
+
+// These can take a glider off the list of those that are missing, with no certain landing.
+fn needs_a_person(action: Action) -> Bool {
+  match action {
+    :takeoff(_) | :landing(_) => false
+    :correct(correction) => correction.glider is not none
+    :withdraw(_) | :pair(_) => true
+  }
+}
+
+// A person may overrule a doubt, but not pair what can't be one flight.
+fn mismatch(takeoff: Movement, landing: Movement, now: Moment) -> Mismatch? {
+  if takeoff.kind is not :takeoff or landing.kind is not :landing { return :wrong_kinds }
+  if takeoff.glider != landing.glider { return :two_gliders }
+  if landing.at < takeoff.at { return :backward }
+  if landing.at - now > flights.clock_tolerance { return :in_the_future }
+  none
 }
 
 fn missing(movements: Map<Int, Movement>, number: Int) -> Refusal? {
@@ -92,6 +133,10 @@ fn apply(edit movements: Map<Int, Movement>, entry: Entry, number: Int) {
     :landing(report) => movements[number] = movement_of(:landing, report, entry, number)
     :correct(correction) => correct(edit movements[correction.entry], correction, entry.received)
     :withdraw(withdrawal) => _ = movements.swap_remove(withdrawal.entry)
+    :pair(Pairing { takeoff, landing }) => {
+      movements[takeoff].paired_with = landing
+      movements[landing].paired_with = takeoff
+    }
   }
 }
 
@@ -108,6 +153,7 @@ fn movement_of(kind: Kind, report: Report, entry: Entry, number: Int) -> Movemen
 }
 
 fn correct(edit movement: Movement, correction: Correction, received: Moment) {
+  movement.paired_with = none  // The person who paired it was looking at something else.
   if correction.glider is some(glider) { movement.glider = glider }
   if correction.pilot is some(pilot) { movement.pilot = pilot }
   if correction.at is some(time) {

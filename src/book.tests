@@ -1,5 +1,5 @@
 import ./entries { Sender }
-import ./samples { at, book_of, correction, entry, landing, takeoff, withdrawal }
+import ./samples { at, book_of, correction, entry, landing, pair, takeoff, withdrawal }
 
 fn open_flights(actions: [Action]) -> List<Int> {
   all = book_of(actions).outcome().flights
@@ -16,7 +16,7 @@ test "a retry is a repeat, even from a later process of the same program" {
   logbook = book_of([takeoff("K8", at(10, 0))])
   retry = Entry {
     ..entry("id-0", takeoff("K8", at(10, 0))),
-    sender: Sender { program: "screen", process: 200 },
+    sender: Sender { program: "screen", is_attended: true, process: 200 },
     received: at(23, 30),
   }
 
@@ -86,4 +86,59 @@ test "a correction has to change something" {
 test "a retried withdrawal is a repeat, although its takeoff is gone" {
   logbook = book_of([takeoff("K8", at(10, 0)), withdrawal(1)])
   expect logbook.review(entry("id-1", withdrawal(1))) == :repeat(2)
+}
+
+// The landing, which is entry 3, could end flight 1 or flight 2.
+fn doubtful_day() -> List<Action> {
+  [takeoff("K8", at(10, 0)), takeoff("K8", at(11, 0)), landing("K8", at(11, 30))]
+}
+
+fn doubts(actions: [Action]) -> List<Text> {
+  book_of(actions).outcome().held.map(held => "{held.landing.number}:{held.doubt.name}")
+}
+
+test "a person's pairing closes that flight and no other" {
+  expect open_flights(doubtful_day() + [pair(1, 3)]) == [2]
+  expect open_flights(doubtful_day() + [pair(2, 3)]) == [1]
+  expect doubts(doubtful_day() + [pair(1, 3)]) == []
+}
+
+test "a new pairing replaces the old one" {
+  expect open_flights(doubtful_day() + [pair(1, 3), pair(2, 3)]) == [1]
+
+  day = doubtful_day() + [landing("K8", at(12, 0)), pair(2, 3), pair(2, 4)]
+  expect open_flights(day) == [1] and doubts(day) == ["3:pairing_undone"]
+}
+
+test "a correction to either half undoes a pairing" {
+  day = doubtful_day() + [pair(2, 3), correction(each(2, 3), time: at(11, 15))]
+  expect open_flights(day) == [1, 2] and doubts(day).size == 1
+}
+
+test "a flight that a person closed takes no second landing" {
+  day = [takeoff("K8", at(10, 0)), landing("K8", at(12, 0)), pair(1, 2), landing("K8", at(11, 0))]
+  expect open_flights(day) == [] and doubts(day) == ["4:takeoff_paired"]
+}
+
+test "a person can pair a cable break that began and ended in the same minute" {
+  expect open_flights([takeoff("K8", at(10, 0)), landing("K8", at(10, 0)), pair(1, 2)]) == []
+}
+
+test "a person can't pair what can't be one flight" {
+  others = [landing("K13", at(12, 0)), landing("K8", at(10, 30)), landing("K8", at(23, 3))]
+  logbook = book_of(doubtful_day() + others)
+  expect logbook.review(entry("a", pair(3, 1))) == :refused(:impossible_pair(:wrong_kinds))
+  expect logbook.review(entry("a", pair(1, 1))) == :refused(:impossible_pair(:wrong_kinds))
+  expect logbook.review(entry("a", pair(1, 4))) == :refused(:impossible_pair(:two_gliders))
+  expect logbook.review(entry("a", pair(2, 5))) == :refused(:impossible_pair(:backward))
+  expect logbook.review(entry("a", pair(2, 6))) == :refused(:impossible_pair(:in_the_future))
+  expect logbook.review(entry("a", pair(2, 9))) == :refused(:no_such_movement(9))
+}
+
+test "a script can correct a time, but can't settle a doubt" {
+  logbook = book_of(doubtful_day())
+  expect logbook.review(entry("a", correction(1, time: at(9, 0)), is_attended: false)) == :fresh
+
+  action = each(pair(2, 3), withdrawal(1), correction(1, glider: "K13"))
+  expect logbook.review(entry("a", action, is_attended: false)) == :refused(:needs_a_person)
 }

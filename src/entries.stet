@@ -27,13 +27,21 @@ pub data Correction {
 // Says that a takeoff or a landing didn't happen, or is in the book twice.
 pub data Withdrawal { entry: Int, reason: Label }
 
-pub type Action = takeoff(Report) | landing(Report) | correct(Correction) | withdraw(Withdrawal)
+// A person's decision that a landing ends the flight that a takeoff began.
+pub data Pairing { takeoff: Int, landing: Int }
+
+pub type Action =
+  | takeoff(Report)
+  | landing(Report)
+  | correct(Correction)
+  | withdraw(Withdrawal)
+  | pair(Pairing)
 
 // The sender chooses `id`, and uses it again when it retries.
 pub data Request { id: Label, action: Action }
 
-// Who sent an entry, according to the operating system.
-pub data Sender { program: Label, process: Int }
+// Who sent an entry, according to the operating system. A person operates an attended program.
+pub data Sender { program: Label, is_attended: Bool, process: Int }
 
 pub data Entry { sender: Sender, received: Moment, request: Request }
 

@@ -23,18 +23,22 @@ pub data Movement {
   at: Moment,
   pilot: Label?,
   reported: Moment,
+  // The movement that a person paired this one with. It counts only while each names the other.
+  paired_with: Int? = none,
 }
 
-pub table Doubt | reason: Str {
-  no_takeoff    | "no open flight comes before it"
-  in_the_future | "it was reported before it could have happened"
-  too_long      | "the flight would be over 12 hours long"
-  same_time     | "the glider has another takeoff or landing at the same time"
-  two_takeoffs  | "more than one flight was open"
-  two_landings  | "another landing could end the same flight"
-  repeated      | "it may be a second report of the landing before"
-  late_takeoff  | "it was reported before the takeoff was"
-  another_pilot | "the takeoff names another pilot"
+pub table Doubt  | reason: Str {
+  no_takeoff     | "no open flight comes before it"
+  in_the_future  | "it was reported before it could have happened"
+  too_long       | "the flight would be over 12 hours long"
+  same_time      | "the glider has another takeoff or landing at the same time"
+  two_takeoffs   | "more than one flight was open"
+  two_landings   | "another landing could end the same flight"
+  repeated       | "it may be a second report of the landing before"
+  late_takeoff   | "it was reported before the takeoff was"
+  another_pilot  | "the takeoff names another pilot"
+  pairing_undone | "an entry has changed since a person paired it"
+  takeoff_paired | "a person paired its takeoff with another landing"
 }
 
 // A glider is unaccounted for while it has a flight with no landing.
@@ -64,18 +68,34 @@ pub fn match_up(movements: [Movement]) -> Outcome {
 }
 
 fn landing_of(timeline: [Movement], position: Size) -> Movement? {
+  if timeline[position].paired_with is not none { return partner_of(timeline, timeline[position]) }
   next = try timeline.get(position + 1)
+  if next.paired_with is not none { return none }
   if next.kind is :landing and doubt_about(timeline, position + 1) is none { next } else { none }
 }
 
-// Returns none if the landing at `position` certainly ends the flight that starts just before it.
+fn partner_of(timeline: [Movement], movement: Movement) -> Movement? {
+  copy timeline.first_where(other => is_pair(movement, other) or is_pair(other, movement))
+}
+
+fn is_pair(takeoff: Movement, landing: Movement) -> Bool {
+  takeoff.paired_with == landing.number and landing.paired_with == takeoff.number
+}
+
+// Returns none if a person has paired the landing at `position`, or if it certainly ends the flight
+// that starts just before it.
 fn doubt_about(timeline: [Movement], position: Size) -> Doubt? {
   landing = timeline[position]
+  if landing.paired_with is not none {
+    return if partner_of(timeline, landing) is none { :pairing_undone } else { none }
+  }
+
   if landing.at - landing.reported > clock_tolerance { return :in_the_future }
   if timeline.get(position + 1) is some(later) and later.at == landing.at { return :same_time }
   takeoff = timeline.get(position - 1) else return :no_takeoff
   if takeoff.kind is not :takeoff { return :no_takeoff }
   if landing.at - takeoff.at > longest_flight { return :too_long }
+  if takeoff.paired_with is not none { return :takeoff_paired }
   if takeoff.number > landing.number { return :late_takeoff }
   if names_differ(takeoff.pilot, landing.pilot) { return :another_pilot }
 

@@ -1,6 +1,6 @@
 // Entries for the other tests to use.
 import ./book { Book }
-import ./entries { Action, Correction, Entry, Report, Request, Sender, Withdrawal }
+import ./entries { Action, Correction, Entry, Pairing, Report, Request, Sender, Withdrawal }
 
 // A time on 1 March 2027, in UTC.
 pub fn at(hour: Int, minute: Int) -> Moment {
@@ -19,10 +19,14 @@ pub fn withdrawal(number: Int) -> Action {
   :withdraw(Withdrawal { entry: number, reason: "entered twice" })
 }
 
+pub fn pair(first: Int, second: Int) -> Action {
+  :pair(Pairing { takeoff: first, landing: second })
+}
+
 // An entry that arrives late in the evening.
-pub fn entry(id: Str, action: Action, program: Str = "screen") -> Entry {
+pub fn entry(id: Str, action: Action, program: Str = "screen", is_attended: Bool = true) -> Entry {
   Entry {
-    sender: Sender { program, process: 100 },
+    sender: Sender { program, is_attended, process: 100 },
     received: at(23, 0),
     request: Request { id, action },
   }
