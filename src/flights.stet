@@ -12,7 +12,7 @@ pub const shortest_turnaround = 5m
 // How far the watch at the launch point may be ahead of the computer's clock.
 pub const clock_tolerance = 2m
 
-pub type Kind = landing | takeoff
+pub type Kind = takeoff | landing
 
 // A takeoff or a landing. `number` and `program` are its entry's.
 pub data Movement {
@@ -31,7 +31,7 @@ pub table Doubt  | reason: Str {
   no_takeoff     | "no open flight comes before it"
   in_the_future  | "it was reported before it could have happened"
   too_long       | "the flight would be over 12 hours long"
-  same_time      | "the glider has another takeoff or landing at the same time"
+  same_time      | "the glider has a takeoff at the same time"
   two_takeoffs   | "more than one flight was open"
   two_landings   | "another landing could end the same flight"
   repeated       | "it may be a second report of the landing before"
@@ -51,7 +51,7 @@ pub data Outcome { flights: List<Flight> = [], held: List<Held> = [] }
 
 // Matches the takeoffs and landings of one glider, which may be in any order.
 pub fn match_up(movements: [Movement]) -> Outcome {
-  // In a tie the landing comes first, which puts the flights on both sides of it in doubt.
+  // In a tie the takeoff comes first, so that a cable break leaves the flights around it alone.
   timeline = movements.sorted_by(movement => (movement.at, Int(movement.kind)))
   var outcome = Outcome {}
   for position, movement in timeline {
@@ -91,9 +91,9 @@ fn doubt_about(timeline: [Movement], position: Size) -> Doubt? {
   }
 
   if landing.at - landing.reported > clock_tolerance { return :in_the_future }
-  if timeline.get(position + 1) is some(later) and later.at == landing.at { return :same_time }
   takeoff = timeline.get(position - 1) else return :no_takeoff
   if takeoff.kind is not :takeoff { return :no_takeoff }
+  if landing.at == takeoff.at { return :same_time }
   if landing.at - takeoff.at > longest_flight { return :too_long }
   if takeoff.paired_with is not none { return :takeoff_paired }
   if takeoff.number > landing.number { return :late_takeoff }
@@ -102,7 +102,6 @@ fn doubt_about(timeline: [Movement], position: Size) -> Doubt? {
   if timeline.get(position - 2) is some(earlier) {
     gap = landing.at - earlier.at
     if earlier.kind is :takeoff and gap <= longest_flight { return :two_takeoffs }
-    if earlier.at == takeoff.at { return :same_time }
     if earlier.kind is :landing and gap <= shortest_turnaround { return :repeated }
   }
 

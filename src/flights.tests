@@ -69,7 +69,13 @@ test "yesterday's open flight isn't closed by today's landing, and doesn't hold 
 
 test "a tie is doubtful" {
   expect summary([up(10, 0), down(10, 0)]) == "1- 2:same_time"
-  expect summary([up(9, 0), down(10, 0), up(10, 0), down(11, 0)]) == "1- 3- 2:same_time 4:same_time"
+  expect summary([up(9, 0), down(10, 0), up(10, 0), down(11, 0)])
+    == "1- 3- 2:same_time 4:no_takeoff"
+}
+
+test "a cable break within one minute doesn't put the flights around it in doubt" {
+  expect summary([up(9, 0), down(9, 30), up(10, 0), down(10, 0), up(10, 20), down(11, 0)])
+    == "1-2 3- 5-6 4:same_time"
 }
 
 test "a landing that hadn't happened yet is held" {
@@ -95,12 +101,12 @@ fn model_matches(all: [Movement], takeoff: Movement, landing: Movement) -> Bool 
     is_apart and match other.kind {
       :takeoff => other.at > landing.at
         or landing.at - other.at > 12h
-        or all.any(end => end.kind is :landing and other.at < end.at < takeoff.at)
+        or all.any(end => end.kind is :landing and other.at <= end.at < takeoff.at)
       :landing => if other.at < takeoff.at {
         landing.at - other.at > 5m
       } else {
         other.at - takeoff.at > 12h
-          or all.any(start => start.kind is :takeoff and landing.at < start.at < other.at)
+          or all.any(start => start.kind is :takeoff and landing.at < start.at <= other.at)
       }
     }
   })
