@@ -50,6 +50,7 @@ pub type Book {
   }
   claim every i in 0..@entries.size { @positions.get(identity(@entries[i])) == i }
   claim every key, i in @positions { i < @entries.size and identity(@entries[i]) == key }
+  claim every number, _ in @movements { number <= @entries.size }
 
 pub fn Book.new() -> Book { Book {} }
 
@@ -121,6 +122,16 @@ pub fn Book.add(edit self, take entry: Entry) -> Int {
   require @review(entry) is :fresh
   claim @entries == old @entries + [old entry] and result == @entries.size
 
+  // The harm: a script can't make a takeoff vanish, move it to another glider or pair it.
+  claim if not (old entry).sender.is_attended {
+    every number, was in old @movements {
+      @movements.get(number) is some(now)
+        and now.kind == was.kind
+        and now.glider == was.glider
+        and (now.paired_with is none or now.paired_with == was.paired_with)
+    }
+  }
+
   @positions[identity(entry)] = @entries.size
   apply(edit @movements, entry, @entries.size + 1)
   @entries.push(entry)
@@ -169,8 +180,28 @@ pub fn Book.outcome_for(self, glider: Glider) -> Outcome {
 
 // The same for every glider.
 pub fn Book.outcome(self) -> Outcome {
+  // Every takeoff that stands is a flight.
+  claim every _, takeoff in @movements {
+    if takeoff.kind is :takeoff {
+      any flight in result.flights { flight.takeoff == takeoff }
+    }
+  }
+
+  // The harm: one glider's landing never marks another as home.
+  claim every flight in result.flights {
+    if flight.landing is some(landing) { landing.glider == flight.takeoff.glider }
+  }
+
   var all = Outcome {}
-  for _, movements in @movements.values().group_by(movement => movement.glider) {
+  by_glider = @movements.values().group_by(movement => movement.glider)
+  prove every _, movement in @movements { by_glider[movement.glider].has(movement) }
+  for _, movements in by_glider {
+    invariant every _, takeoff in @movements {
+      if takeoff.kind is :takeoff and not _rest.has(takeoff.glider) {
+        any flight in all.flights { flight.takeoff == takeoff }
+      }
+    }
+
     outcome = flights.match_up(movements)
     all.flights.extend(outcome.flights)
     all.held.extend(outcome.held)

@@ -49,12 +49,92 @@ pub data Held { landing: Movement, doubt: Doubt }
 
 pub data Outcome { flights: List<Flight> = [], held: List<Held> = [] }
 
+pub spec fn name_each_other(one: Movement, other: Movement) -> Bool {
+  one.paired_with == other.number and other.paired_with == one.number
+}
+
+// The rule for a match that needs no person, in terms of all of the glider's movements.
+pub spec fn is_beyond_doubt(all: [Movement], takeoff: Movement, landing: Movement) -> Bool {
+  takeoff.kind is :takeoff
+    and landing.kind is :landing
+    and takeoff.number <= landing.number
+    and 0s < landing.at - takeoff.at <= 12h
+    and landing.at - landing.reported <= 2m
+    and every other in all {
+      other == takeoff or other == landing or is_unrelated(all, other, takeoff, landing)
+    }
+}
+
+// Whether `other` can't be either end of this flight. It's too far away, or it has another movement
+// to go with.
+spec fn is_unrelated(
+  all: [Movement],
+  other: Movement,
+  takeoff: Movement,
+  landing: Movement,
+) -> Bool {
+  if other.at < takeoff.at {
+    match other.kind {
+      :takeoff => landing.at - other.at > 12h
+        or any end in all { end.kind is :landing and other.at <= end.at < takeoff.at }
+      :landing => landing.at - other.at > 5m
+    }
+  } else {
+    other.at > landing.at
+      and (other.kind is :takeoff
+        or other.at - takeoff.at > 12h
+        or any start in all { start.kind is :takeoff and landing.at < start.at <= other.at })
+  }
+}
+
 // Matches the takeoffs and landings of one glider, which may be in any order.
 pub fn match_up(movements: [Movement]) -> Outcome {
+  // A flight is closed only by a person, or by a landing that's beyond doubt.
+  claim every flight in result.flights {
+    if flight.landing is some(landing) {
+      movements.has(landing)
+        and (name_each_other(flight.takeoff, landing)
+          or is_beyond_doubt(movements, flight.takeoff, landing))
+    }
+  }
+
+  claim every flight in result.flights { movements.has(flight.takeoff) }
+
+  // No takeoff drops off the sheet.
+  claim every takeoff in movements {
+    if takeoff.kind is :takeoff {
+      any flight in result.flights { flight.takeoff == takeoff }
+    }
+  }
+
+  // Nor does a landing.
+  claim every landing in movements {
+    if landing.kind is :landing {
+      (any held in result.held { held.landing == landing })
+        or any flight in result.flights { flight.landing?.number == landing.number }
+    }
+  }
+
+  // The harm: if a glider's last news is a takeoff, and nobody has stepped in, it isn't home.
+  claim every flight in result.flights {
+    if flight.takeoff.paired_with is none
+        and every other in movements { other.kind is :takeoff or other.at <= flight.takeoff.at } {
+      flight.landing is none
+    }
+  }
+
   // In a tie the takeoff comes first, so that a cable break leaves the flights around it alone.
   timeline = movements.sorted_by(movement => (movement.at, Int(movement.kind)))
   var outcome = Outcome {}
   for position, movement in timeline {
+    invariant every i in 0..position {
+      if timeline[i].kind is :takeoff {
+        outcome.flights.has(Flight { takeoff: timeline[i], landing: landing_of(timeline, i) })
+      } else {
+        doubt_about(timeline, i) is none or any held in outcome.held { held.landing == timeline[i] }
+      }
+    }
+
     match movement.kind {
       :takeoff =>
         outcome.flights.push(Flight { takeoff: movement, landing: landing_of(timeline, position) })
@@ -64,7 +144,36 @@ pub fn match_up(movements: [Movement]) -> Outcome {
     }
   }
 
+  prove every i in 0..timeline.size {
+    if timeline[i].kind is :landing and doubt_about(timeline, i) is none {
+      any j in 0..timeline.size {
+        timeline[j].kind is :takeoff and landing_of(timeline, j)?.number == timeline[i].number
+      }
+    }
+  } by {
+    closes_a_flight(timeline, i)
+  }
+
   outcome
+}
+
+// A landing that isn't held is some takeoff's landing.
+proof fn closes_a_flight(timeline: [Movement], position: Size) {
+  require timeline.size <= 1 << 48
+  claim if position < timeline.size
+      and timeline[position].kind is :landing
+      and doubt_about(timeline, position) is none {
+    any j in 0..timeline.size {
+      timeline[j].kind is :takeoff and landing_of(timeline, j)?.number == timeline[position].number
+    }
+  }
+
+  if 0 < position < timeline.size
+      and timeline[position].kind is :landing
+      and timeline[position].paired_with is none
+      and doubt_about(timeline, position) is none {
+    prove landing_of(timeline, position - 1) == timeline[position]
+  }
 }
 
 fn landing_of(timeline: [Movement], position: Size) -> Movement? {
@@ -75,11 +184,11 @@ fn landing_of(timeline: [Movement], position: Size) -> Movement? {
 }
 
 fn partner_of(timeline: [Movement], movement: Movement) -> Movement? {
-  copy timeline.first_where(other => is_pair(movement, other) or is_pair(other, movement))
-}
-
-fn is_pair(takeoff: Movement, landing: Movement) -> Bool {
-  takeoff.paired_with == landing.number and landing.paired_with == takeoff.number
+  copy timeline.first_where(other => {
+    other.kind != movement.kind
+      and other.paired_with == movement.number
+      and movement.paired_with == other.number
+  })
 }
 
 // Returns none if a person has paired the landing at `position`, or if it certainly ends the flight
