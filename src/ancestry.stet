@@ -1,0 +1,97 @@
+// Traces a caller to the launched program that it descends from.
+//
+// A process can exit between two reads of /proc, and its number can go to another. So the chain is
+// read from the caller upward, then again downward, and the caller is confirmed before and after:
+//
+//     confirm the caller
+//       read the caller
+//         read its parent
+//           …
+//         read its parent again
+//       read the caller again
+//     confirm the caller again
+//
+// A process whose parent exits is given an older process as its parent, which has another number.
+// So if both reads of a process name the same parent, that parent kept its number in between, and
+// the reads inside them were of the real parent. By induction the whole chain is real. This doesn't
+// depend on start times, which are too coarse to tell two processes apart.
+
+// What /proc says about a process. `started` is in clock ticks since the machine booted.
+pub data Stat { process: Int, parent: Int, started: Int }
+
+pub table Refusal | reason: Str {
+  stranger        | "the caller wasn't started by this daemon, or was orphaned when its parent exited"
+  changed         | "the caller or one of its ancestors exited before its ancestry was confirmed"
+  unreadable      | "the caller's ancestry can't be read from /proc"
+  sandboxed       | "the caller is in another namespace, so its ancestry can't be confirmed"
+  unconfirmed     | "the system can't confirm which process is calling (that needs Linux 6.5 or later)"
+}
+
+// `launched` is the ancestor that the daemon started, which may be the caller itself.
+pub data Lineage { caller: Int, launched: Int }
+
+// `launched` has the daemon's children that it hasn't reaped, whose numbers can't be reused.
+// `confirm_caller` returns the caller's number, and fails unless the caller still has that number.
+pub fn trace_caller(
+  daemon: Int,
+  launched: [Int],
+  confirm_caller: fn() -> Int fails Refusal,
+  read_stat: fn(Int) -> Stat fails Refusal,
+) -> Lineage fails Refusal {
+  caller = confirm_caller()
+  var first = List<Stat>(), seen = Set<Int>(), process = caller
+  while process != daemon {
+    if process == 0 { fail Refusal.stranger }  // That's the parent of the first process.
+    if not seen.add(process) { fail Refusal.changed }
+    stat = read_stat(process)
+    first.push(stat)
+    process = stat.parent
+  }
+
+  var second = List<Stat>()
+  for stat in reverse first { second.push(read_stat(stat.process)) }
+  second.reverse()
+  if confirm_caller() != caller { fail Refusal.changed }
+  judge(daemon, launched, caller, first, second)
+}
+
+// Decides from two readings of a chain, each of which is listed from the caller upward.
+fn judge(daemon: Int, launched: [Int], caller: Int, first: [Stat], second: [Stat]) -> Lineage {
+  claim succeeds == (first == second and leads_to_launched(daemon, launched, caller, first))
+  claim if succeeds {
+    result.caller == caller and result.launched == first[first.size - 1].process
+  }
+
+  top = first.last() else fail Refusal.stranger
+  if first != second or first[0].process != caller { fail Refusal.changed }
+  for i in 1..first.size {
+    (child, parent) = (first[i - 1], first[i])
+    if child.parent != parent.process or parent.started > child.started { fail Refusal.changed }
+  }
+
+  if top.parent != daemon or not launched.has(top.process) { fail Refusal.stranger }
+  Lineage { caller, launched: top.process }
+}
+
+spec fn leads_to_launched(daemon: Int, launched: [Int], caller: Int, chain: [Stat]) -> Bool {
+  chain.size > 0
+    and chain[0].process == caller
+    and launched.has(chain[chain.size - 1].process)
+    and chain[chain.size - 1].parent == daemon
+    and every i in 1..chain.size {
+      chain[i].process == chain[i - 1].parent and chain[i].started <= chain[i - 1].started
+    }
+}
+
+// Parses /proc/PID/stat. The second field is a name in parentheses, which the process chooses. It
+// can have spaces and parentheses of its own, so the other fields begin after the last one.
+pub fn parse_stat(line: [u8]) -> Stat? {
+  (process, _) = line.cut(' ')
+  (_, after_name) = line.cut_last(')')
+  fields = (try after_name).words().list()
+  Stat {
+    process: try process.to_int(),
+    parent: try (try fields.get(1)).to_int(),
+    started: try (try fields.get(19)).to_int(),
+  }
+}
