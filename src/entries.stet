@@ -1,4 +1,5 @@
 // What programs send to the logbook, and what it keeps.
+import bytes { Bytes }
 import json { Json }
 
 // A registration or a competition number. It has one spelling, so that "k8" can't be a second K8.
@@ -47,3 +48,4 @@ pub data Entry { sender: Sender, received: Moment, request: Request }
 
 pub Action is Json { tag = :member("type") }
 pub Request is Json
+pub Entry is Bytes { is_saved = true }

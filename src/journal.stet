@@ -1,0 +1,60 @@
+// The logbook on disk: a write-ahead log with a record for each entry. The entries are the data, so
+// it's never checkpointed.
+import bytes
+import error
+import server/wal
+import ./book { Book }
+import ./entries { Entry }
+
+const log_name = "entries"
+
+pub data Receipt { number: Int, is_repeat: Bool }
+
+pub unique type Journal { log: wal.BlockingLog, pub readonly book: Book }
+
+// Creates the logbook if there's none. It stays locked until the program ends.
+pub fn Journal.open(folder: Path) -> Journal {
+  var replayed = Book.new()
+  log = wal.open_blocking(folder, log_name, record => replay(edit replayed, record))
+  Journal { log, book: replayed }
+}
+
+// Once this has returned, the entry is on the disk.
+pub fn Journal.record(edit self, entry: Entry) -> Receipt {
+  claim if succeeds and not result.is_repeat { wal.BlockingLog.append returned _ }
+  claim before wal.BlockingLog.append(_, record) { record == bytes.encode(entry) }
+  claim if succeeds {
+    1 <= result.number <= @book.entries.size
+      and @book.entries[result.number - 1].request == entry.request
+      and @book.entries[result.number - 1].sender.program == entry.sender.program
+  }
+
+  claim if fails or result.is_repeat { @book.entries == old @book.entries }
+
+  // Until the log is repaired, even what was replayed may not be on the disk.
+  if not @log.repair() { fail error.other("the disk is full or failing") }
+  match @book.review(entry) {
+    :refused(refusal) => fail refusal
+    :repeat(number) => Receipt { number, is_repeat: true }
+    :fresh => {
+      @log.append(bytes.encode(entry))
+      Receipt { number: @book.add(entry), is_repeat: false }
+    }
+  }
+}
+
+// Reads the logbook whether or not a daemon has it open. A missing one is an error, since an empty
+// sheet would say that every glider is home.
+pub fn read(folder: Path) -> Book {
+  var replayed = Book.new()
+  wal.read(folder, log_name, record => replay(edit replayed, record))
+  replayed
+}
+
+// Saved entries are reviewed again, so a stricter review needs an exception for the older ones.
+fn replay(edit replayed: Book, record: [u8]) -> Bool {
+  entry = bytes.try_decode<Entry>(record) else return false
+  if replayed.review(entry) is not :fresh { return false }
+  _ = replayed.add(entry)
+  true
+}
