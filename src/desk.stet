@@ -1,0 +1,69 @@
+// Answers one request from a program whose ancestry has been confirmed.
+import error
+import json
+import ./book { Book }
+import ./entries { Action, Entry, Request, Sender }
+import ./journal { Journal }
+import ./protocol { Recorded, Reply, State, Why }
+
+pub fn answer(edit logbook: Journal, sender: Sender, line: [u8]) -> Reply {
+  // Nothing is acknowledged unless the journal has it.
+  claim if result is :recorded(_) { Journal.record returned _ }
+  claim before Journal.record(_, entry) { entry.sender == sender }
+
+  request = json.decode_strict<Request>(line) catch e {
+    return :refused(Why { reason: "the request can't be read: {e}" })
+  }
+
+  receipt = logbook.record(Entry { sender, received: Clock.now(), request }) catch e {
+    return match e {
+      book.Refusal(refusal) => :refused(Why { reason: "{refusal}" })
+      error.Error(cause) => :try_again(Why { reason: "the logbook can't be written: {cause}" })
+    }
+  }
+
+  (state, message) = describe(logbook.book, subject(request.action, receipt.number))
+  :recorded(Recorded {
+    entry: receipt.number,
+    program: sender.program,
+    is_repeat: receipt.is_repeat,
+    state,
+    message,
+  })
+}
+
+// The number of the takeoff or the landing that an entry is about.
+fn subject(action: Action, own_number: Int) -> Int {
+  match action {
+    :takeoff(_) | :landing(_) => own_number
+    :correct(correction) => correction.entry
+    :withdraw(withdrawal) => withdrawal.entry
+    :pair(pairing) => pairing.landing
+  }
+}
+
+fn describe(logbook: Book, number: Int) -> (State, Text) {
+  movement = logbook.movements.get(number) else return (:withdrawn, "entry {number} is withdrawn")
+  glider = movement.glider
+  outcome = logbook.outcome_for(glider)
+  if outcome.held.first_where(held => held.landing.number == number) is some(held) {
+    return (:held, "{glider}'s landing is HELD for a person to check: {held.doubt.reason}")
+  }
+
+  flight = outcome.flights.first_where(flight => {
+    flight.takeoff.number == number or flight.landing?.number == number
+  }) else panic("a movement that isn't held is part of a flight")
+
+  others = outcome.flights.count(other => other.landing is none and other != flight)
+  warning = if others == 0 {
+    ""
+  } else {
+    ", and it has {others.with_noun("other flight", "other flights")} open"
+  }
+
+  if flight.landing is none {
+    (:open, "{glider}'s flight {flight.takeoff.number} is open{warning}")
+  } else {
+    (:landed, "{glider}'s flight {flight.takeoff.number} has landed{warning}")
+  }
+}

@@ -1,0 +1,97 @@
+import system { FakeDisk, FakeLog }
+import ./samples { at, correction, landing, pair, takeoff, withdrawal }
+
+with Fs, Disk, FileInfo, FileControl = FakeDisk.new(), Log = FakeLog.new()
+
+fn ask(edit logbook: Journal, line: Str) -> Text {
+  json.encode(answer(edit logbook, Sender { program: "tow", is_attended: true, process: 7 }, line))
+}
+
+fn tell(edit logbook: Journal, action: Action) -> Reply {
+  request = Request { id: "{logbook.book.entries.size}", action }
+  json.decode<Reply>(ask(edit logbook, json.encode(request)))
+}
+
+fn message_for(edit logbook: Journal, action: Action) -> Text {
+  :recorded(recorded) = tell(edit logbook, action) else panic("the entry wasn't recorded")
+  "{recorded.state.name}: {recorded.message}"
+}
+
+const takeoff_line =
+  `{"id":"t1","action":{"type":"takeoff","glider":"K8","at":"2027-03-01T08:00:00Z"}}`
+
+test "a request and its retry get the same number" {
+  var logbook = Journal.open("club")
+  reply = `{"status":"recorded","entry":1,"program":"tow","is_repeat":false,"state":"open",`
+    + `"message":"K8's flight 1 is open"}`
+  expect ask(edit logbook, takeoff_line) == reply
+  expect ask(edit logbook, takeoff_line) == reply.replace("false", "true")
+}
+
+test "a request that's malformed, or names its own program, is refused" {
+  var logbook = Journal.open("club")
+  (from, to) = each(
+    (`"id"`, `"program":"screen","id"`),
+    (`"t1"`, `""`),
+    ("K8", "k8"),
+    ("takeoff", "loop"),
+    (`,"at":"2027-03-01T08:00:00Z"`, ""),
+    ("}}", "}"),
+  )
+
+  expect ask(edit logbook, takeoff_line.replace(from, to)).starts_with(`{"status":"refused"`)
+  expect logbook.book.entries.is_empty()
+}
+
+test "each reply says how things now stand" {
+  var logbook = Journal.open("club")
+  expect message_for(edit logbook, takeoff("K8", at(6, 0))) == "open: K8's flight 1 is open"
+  expect message_for(edit logbook, takeoff("K8", at(7, 0)))
+    == "open: K8's flight 2 is open, and it has 1 other flight open"
+  expect message_for(edit logbook, landing("K8", at(8, 0)))
+    == "held: K8's landing is HELD for a person to check: more than one flight was open"
+  expect message_for(edit logbook, pair(2, 3))
+    == "landed: K8's flight 2 has landed, and it has 1 other flight open"
+  expect message_for(edit logbook, withdrawal(1)) == "withdrawn: entry 1 is withdrawn"
+}
+
+test "a disk that fails asks for a retry" {
+  var logbook = Journal.open("club")
+  Disk.sync.answer_next(:failed(:full))
+  expect tell(edit logbook, takeoff("K8", at(8, 0))) is :try_again(_)
+}
+
+type Name = ka | kb
+type Hour = Int where 6 <= it <= 9
+type Number = Int where 1 <= it <= 6
+
+type Step =
+  | up(Name, Hour)
+  | down(Name, Hour)
+  | retime(Number, Hour)
+  | rename(Number, Name)
+  | drop(Number)
+  | join(Number, Number)
+
+test "after any entries, each movement is in one place, and a replay agrees" (steps: List<Step>) {
+  var logbook = Journal.open("club")
+  for step in steps {
+    _ = tell(edit logbook, match step {
+      :up(name, hour) => takeoff(name.name.upper_ascii(), at(hour, 0))
+      :down(name, hour) => landing(name.name.upper_ascii(), at(hour, 0))
+      :retime(number, hour) => correction(number, time: at(hour, 0))
+      :rename(number, name) => correction(number, glider: name.name.upper_ascii())
+      :drop(number) => withdrawal(number)
+      :join(first, second) => pair(first, second)
+    })
+
+    outcome = logbook.book.outcome()
+    shown = outcome.flights.map(flight => flight.takeoff.number)
+      + outcome.flights.filter_map(flight => flight.landing?.number)
+      + outcome.held.map(held => held.landing.number)
+    expect shown.sorted() == logbook.book.movements.keys().sorted()
+    expect outcome.flights.all(flight => (flight.landing?.at else at(99, 0)) >= flight.takeoff.at)
+  }
+
+  expect journal.read("club").movements == logbook.book.movements
+}
