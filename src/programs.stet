@@ -1,0 +1,109 @@
+// The club's approved programs, and the processes that the daemon runs for them.
+import children
+import exec
+import json { Json }
+import tasks
+import ./entries { Label }
+
+const restart_delay = 5s
+
+// How long a program has between SIGTERM and SIGKILL.
+pub const grace = 3s
+
+// A person operates an `attended` program. One that's to `keep_running` is started again when it
+// ends.
+pub data Program { name: Label, command: Words, attended: Bool = false, keep_running: Bool = false }
+
+type Words = List<Text> where it.size > 0, "can't be empty"
+
+pub data Approved { programs: List<Program> }
+  where has_distinct_names(programs), "two programs have the same name"
+
+pub Approved is Json
+
+fn has_distinct_names(programs: [Program]) -> Bool {
+  Set.of(programs.map(program => program.name)).size == programs.size
+}
+
+// Each program is known by its position in `programs`.
+pub type Launcher {
+  programs: List<Program>,
+  folder: Text,
+  processes: children.Children<Size>,
+  start_times: Map<Size, MonotonicTime>,
+}
+
+// `folder` is the logbook's absolute path, which the programs find in LOGBOOK_DIR.
+pub fn Launcher.new(approved: Approved, folder: Str) -> Launcher {
+  var start_times = Map<Size, MonotonicTime>()
+  for position in 0..approved.programs.size { start_times[position] = Clock.monotonic() }
+  Launcher {
+    programs: approved.programs,
+    folder,
+    processes: children.Children<Size>.new(max_queued_bytes: 0),
+    start_times,
+  }
+}
+
+// The programs that are running, by process number. Ask again for each caller: a number is only
+// safe from reuse until `wait` reaps its process, which is before `tend` hears of that.
+pub fn Launcher.running(self) -> Map<Int, Program> {
+  var running = Map<Int, Program>()
+  for position, program in @programs {
+    child = @processes.child(position) else continue
+    process = Exec.pid(child)
+    if process != 0 { running[process] = program }
+  }
+
+  running
+}
+
+// Waits until `tend` has something to do.
+pub fn Launcher.wait(edit self) {
+  time_left = @start_times.values().min().map(start => start - Clock.monotonic()) else forever
+  tasks.limit_waits(time_left, () => @processes.wait())
+}
+
+// Notes which programs have ended, and starts those that are due.
+pub fn Launcher.tend(edit self) {
+  while @processes.next() is some(event) {
+    :exited(position, result) = event else panic("no program's output is piped")
+    program = @programs[position]
+    Log.line("{program.name} {describe(result.status)}")
+    if program.keep_running { @start_times[position] = Clock.monotonic() + restart_delay }
+  }
+
+  for position, start in copy @start_times {
+    if start <= Clock.monotonic() { @start(position) }
+  }
+}
+
+fn Launcher.start(edit self, position: Size) {
+  _ = @start_times.swap_remove(position)
+  command = @programs[position].command
+  options = exec.Start {
+    output: :inherit,
+    error: :inherit,
+    // Not a :tree, which puts a process in between. Tracing relies on this being our own child.
+    group: :new_group,
+    env: [exec.Variable { name: "LOGBOOK_DIR", value: @folder }],
+  }
+
+  started = exec.start(exec.any_program(command[0], command[1..]), options)
+  if not @processes.add(position, started, stop: exec.StopOptions { grace }) {
+    panic("a program is only due once it has ended")
+  }
+}
+
+pub fn Launcher.stop_all(edit self) { @processes.stop_all() }
+
+fn describe(status: exec.ExitStatus) -> LogLine {
+  match status {
+    :exited(code) => "exited with code {code}"
+    :killed(signal) => "was killed by signal {signal}"
+    :not_runnable => "couldn't be started: it isn't a program"
+    :failed(cause) => "couldn't be started: {cause}"
+    :needs_terminal => "was stopped, because it needs a terminal of its own"
+    :timed_out | :too_large | :canceled => "was stopped"
+  }
+}

@@ -1,0 +1,66 @@
+import exec { FakeExec, FakeStreams, Script, Scripts }
+import system { FakeLog }
+
+with Exec, Scripts = FakeExec.new(), Net = FakeStreams.new(), Log = FakeLog.new()
+
+fn launcher_for(programs: Str) -> Launcher {
+  Exec.register("brief", Script { steps: [:sleep(1s)] })
+  Exec.register("lasting", Script { steps: [:sleep(24h)] })
+  Launcher.new(json.decode_strict<Approved>("\{\"programs\":[{programs}]}"), "/club")
+}
+
+fn run_for(edit launcher: Launcher, time: Duration) {
+  end = Clock.monotonic() + time
+  while Clock.monotonic() < end {
+    launcher.tend()
+    tasks.limit_waits(end - Clock.monotonic(), () => launcher.wait())
+  }
+}
+
+fn names(launcher: Launcher) -> List<Text> { launcher.running().map((_, program) => program.name) }
+
+test "each program is started with its arguments" {
+  var launcher =
+    launcher_for(`{"name":"a","command":["lasting","-x"]},{"name":"b","command":["brief"]}`)
+  launcher.tend()
+  expect Exec.calls == [["lasting", "-x"], ["brief"]] and names(launcher) == ["a", "b"]
+
+  run_for(edit launcher, 1m)
+  expect Exec.calls.size == 2 and names(launcher) == ["a"]
+
+  launcher.stop_all()
+
+  // The last signal is for any helpers that are left in its group.
+  expect Exec.signals == [:term, :cont, :kill] and names(launcher) == []
+}
+
+test "a program's number stops counting as soon as it's reaped" {
+  var launcher = launcher_for(`{"name":"b","command":["brief"]}`)
+  launcher.tend()
+  launcher.wait()
+  expect names(launcher) == []
+}
+
+test "a program that's to keep running is started again, after a pause" {
+  var launcher = launcher_for(`{"name":"b","command":["brief"],"keep_running":true}`)
+  run_for(edit launcher, 15s)
+  expect Exec.calls.size == 3
+}
+
+test "a program that's missing is reported, and doesn't stop the others" {
+  Exec.only_scripts = true
+  var launcher = launcher_for(`{"name":"x","command":["typo"]},{"name":"a","command":["lasting"]}`)
+  run_for(edit launcher, 1s)
+  expect names(launcher) == ["a"]
+    and Log.lines == [`"x" couldn't be started: no such file or folder`]
+}
+
+test "each program needs a name of its own and a command" {
+  programs = each(
+    `{"name":"a","command":[]}`,
+    `{"name":"","command":["brief"]}`,
+    `{"name":"a","command":["brief"]},{"name":"a","command":["lasting"]}`,
+  )
+
+  expect launcher_for(programs) fails json.Error { .. }
+}
