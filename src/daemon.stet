@@ -1,0 +1,128 @@
+// The event loop. It owns all of the daemon's state, and handles one event at a time.
+import conns
+import io
+import json
+import net
+import sockets
+import tasks
+import ./ancestry
+import ./callers { Callers }
+import ./desk
+import ./entries { Sender }
+import ./journal { Journal }
+import ./programs { Approved, Launcher }
+import ./protocol { Reply, Why }
+
+const limits = conns.Limits {
+  max_unsent_bytes: 64 << 10,
+  max_connections: 512,
+  idle_timeout: 10s,
+  write_timeout: 10s,
+}
+
+// A caller that has been let in, and as much of its request as has arrived.
+data Call { sender: Sender, received: List<u8> = [] }
+
+type Daemon {
+  logbook: Journal,
+  launcher: Launcher,
+  connections: conns.Conns<Int>,
+  calls: Map<Int, Call> = Map(),
+  last_key: Int = 0,
+}
+
+// Serves until the task is canceled, and then stops the programs.
+pub fn run(folder: Path, approved: Approved) {
+  // The journal's lock comes first, so that a second daemon can't take over the socket.
+  logbook = Journal.open(folder)
+  listener = net.listen_at(protocol.socket_in(folder))
+  var daemon = Daemon {
+    logbook,
+    launcher: Launcher.new(approved, io.real_path(folder)),
+    connections: conns.Conns<Int>.new(limits),
+  }
+
+  Log.line("the logbook is open, with {daemon.logbook.book.entries.size} entries")
+  while not tasks.is_canceled() {
+    daemon.launcher.tend()
+    while daemon.connections.next() is some(event) { daemon.handle(event) }
+    tasks.cancel_when_with(
+      edit daemon.launcher,
+      () => daemon.connections.wait_and_accept([listener.id()]),
+      (edit launcher) => launcher.wait(),
+    )
+  }
+
+  daemon.launcher.stop_all()
+}
+
+fn Daemon.handle(edit self, take event: conns.Event<Int>) {
+  match take event {
+    :accepted(connection, _) => @accept(connection)
+    :data(key, bytes) => @receive(key, bytes)
+    :read_closed(key) => if @calls.has(key) { @refuse(key, "a request has to end with a newline") }
+    :closed(key, _) => _ = @calls.swap_remove(key)
+    :writable(_) => {}
+  }
+}
+
+// A stranger gets its answer at once, and nothing that it sends is read.
+fn Daemon.accept(edit self, take connection: net.Conn) {
+  sender = @identify(connection) catch refusal {
+    Log.line("refused {describe_peer(connection)}: {refusal.reason}")
+    key = @keep(connection)
+    why = Why { reason: refusal.reason }
+
+    // A read can fail for reasons that pass, such as a shutdown.
+    return @finish(key, if refusal is :unreadable { :try_again(why) } else { :refused(why) })
+  }
+
+  key = @keep(connection)
+  @calls[key] = Call { sender }
+}
+
+fn Daemon.identify(self, connection: net.Conn) -> Sender {
+  running = @launcher.running()
+  lineage = match Callers.identify(connection, running.keys()) {
+    :family(found) => found
+    :refused(refusal) => fail refusal
+    :timed_out | :canceled | :malformed => fail ancestry.Refusal.unreadable
+  }
+
+  program = running[lineage.launched]
+  Sender { program: program.name, is_attended: program.attended, process: lineage.caller }
+}
+
+fn describe_peer(connection: net.Conn) -> LogLine {
+  :known(peer) = Sockets.peer_credentials(connection) else return "an unknown process"
+  "process {peer.process} of user {peer.user}"
+}
+
+fn Daemon.keep(edit self, take connection: net.Conn) -> Int {
+  @last_key += 1
+  if not @connections.add(@last_key, connection) {
+    panic("a connection is only accepted if it fits")
+  }
+
+  @last_key
+}
+
+fn Daemon.receive(edit self, key: Int, bytes: [u8]) {
+  edit call = @calls.get(key) else return  // It has had its reply.
+  (part, rest) = bytes.cut('\n')
+  call.received.extend(part)
+  if call.received.size > protocol.max_line_bytes { return @refuse(key, "the request is too long") }
+  if rest is not none {
+    @finish(key, desk.answer(edit @logbook, call.sender, call.received))
+  }
+}
+
+fn Daemon.refuse(edit self, key: Int, reason: Str) { @finish(key, :refused(Why { reason })) }
+
+fn Daemon.finish(edit self, key: Int, reply: Reply) {
+  _ = @calls.swap_remove(key)
+
+  // If the caller has gone, it has to ask again.
+  _ = @connections.send(key, "{json.encode(reply)}\n")
+  @connections.close(key)
+}
