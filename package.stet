@@ -2,9 +2,10 @@ stet 55 sha384:26ddffcae810c9e652173bd82c143449b901fbec22662ef3d37be99e9c436ea6b
 
 // All that this program may access. If its code needs more, stet check says what to add.
 limits src/main.stet
-  may read args, /proc/*/stat
+  may read args, /proc/*/stat, /etc/localtime, /usr/share/zoneinfo
   may listen on $--dir, $LOGBOOK_DIR
   may edit $--dir, $LOGBOOK_DIR
   // The club's list of approved programs says what runs.
   may run anything
+  may connect to $--dir, $LOGBOOK_DIR
   only src/programs may use exec.any_program

@@ -1,10 +1,14 @@
-// The command line of the daemon.
+// The command line of the daemon and its client.
 import cli
 import error
 import io
 import settings
 import sockets
+import system
+import zone
+import ./client
 import ./daemon
+import ./entries { Action, Correction, Glider, Label, Pairing, Report, Request, Withdrawal }
 import ./programs { Approved }
 
 // A glider club's flight log.
@@ -15,25 +19,118 @@ data Options {
 
 type Command =
   | serve(programs: cli.File)  // launch the approved programs, and take their entries
+  | takeoff(glider: Text, time: Text, ReportOptions)  // log a takeoff
+  | landing(glider: Text, time: Text, ReportOptions)  // log a landing
+  | correct(entry: Int, CorrectOptions)  // change a takeoff or a landing
+  | withdraw(entry: Int, WithdrawOptions)  // strike out a takeoff or a landing
+  | pair(takeoff: Int, landing: Int, PairOptions)  // say which flight a landing ends
+
+data ReportOptions {
+  id: Label,  // a name for this entry, which is the same in every retry
+  pilot: Label?,
+}
+
+data CorrectOptions {
+  id: Label,  // a name for this entry, which is the same in every retry
+  reason: Label,
+  glider: Text?,
+  time: Text?,
+  pilot: Label?,
+}
+
+data WithdrawOptions {
+  id: Label,  // a name for this entry, which is the same in every retry
+  reason: Label,
+}
+
+data PairOptions {
+  id: Label,  // a name for this entry, which is the same in every retry
+}
 
 Options is cli.Cli { dir as "--dir FOLDER", command as "COMMAND" }
 
-fn serve(folder: Path, programs_file: Path) -> u8 {
+const patience = 10s
+
+table Exit    | code: u8 {
+  done        | 0
+  failed      | 1
+  bad_usage   | 2
+  unconfirmed | 3
+}
+
+// Ends the command with a message.
+data Stop { exit: Exit, message: Text }
+
+fn serve(folder: Path, programs_file: Path) {
   approved = settings.json_file<Approved>(programs_file) catch e {
-    return io.report(2, "logbook: {e}")
+    fail Stop { exit: :bad_usage, message: "{e}" }
   }
 
   _ = sockets.until_signal([:int, :term, :hup], programs.grace * 2, () => {
     daemon.run(folder, approved)
   }) catch e {
-    if e is error.Error { cause: :busy, .. } {
-      return io.report(1, "logbook: another daemon is using {folder.display()}")
-    }
-
-    return io.report(1, "logbook: {e}")
+    is_busy = e is error.Error { cause: :busy, .. }
+    message = if is_busy { "another daemon is using {folder.display()}" } else { "{e}" }
+    fail Stop { exit: :failed, message }
   }
+}
 
-  0
+fn send(folder: Path, id: Label, action: Action) {
+  match client.send(folder, Request { id, action }, patience) {
+    :recorded(recorded) => {
+      verb = if recorded.is_repeat { "was already recorded" } else { "recorded" }
+      Console.print("entry {recorded.entry} {verb}: {recorded.message}")
+    }
+    :refused(why) => fail Stop { exit: :failed, message: "refused: {why.reason}" }
+    :try_again(why) => fail Stop {
+      exit: :unconfirmed,
+      message: "not confirmed, so send it again with the same id: {why.reason}",
+    }
+  }
+}
+
+fn local_zone() -> zone.Zone {
+  zone.local(system.time_zone()) catch e { fail Stop { exit: :bad_usage, message: "{e}" } }
+}
+
+fn read_time(text: Str) -> Moment {
+  local = local_zone()
+  client.read_time(text, local, Clock.now()) catch e {
+    fail Stop { exit: :bad_usage, message: e.reason }
+  }
+}
+
+fn read_glider(text: Str) -> Glider {
+  Glider.of(text.upper_ascii()) else fail Stop {
+    exit: :bad_usage,
+    message: "a glider's name is 1 to 16 letters, digits or hyphens",
+  }
+}
+
+fn read_report(glider: Str, time: Str, options: ReportOptions) -> Report {
+  Report { glider: read_glider(glider), at: read_time(time), pilot: options.pilot }
+}
+
+fn read_correction(entry: Int, options: CorrectOptions) -> Correction {
+  var correction = Correction { entry, reason: options.reason, pilot: options.pilot }
+  if options.glider is some(glider) { correction.glider = read_glider(glider) }
+  if options.time is some(time) { correction.at = read_time(time) }
+  correction
+}
+
+fn run(folder: Path, command: Command) {
+  match command {
+    :serve(programs_file) => serve(folder, programs_file.path())
+    :takeoff(glider, time, options) =>
+      send(folder, options.id, :takeoff(read_report(glider, time, options)))
+    :landing(glider, time, options) =>
+      send(folder, options.id, :landing(read_report(glider, time, options)))
+    :correct(entry, options) => send(folder, options.id, :correct(read_correction(entry, options)))
+    :withdraw(entry, options) =>
+      send(folder, options.id, :withdraw(Withdrawal { entry, reason: options.reason }))
+    :pair(takeoff, landing, options) =>
+      send(folder, options.id, :pair(Pairing { takeoff, landing }))
+  }
 }
 
 fn main() -> u8 {
@@ -44,7 +141,9 @@ fn main() -> u8 {
       cli.invalid("logbook", "name the logbook's folder, by --dir or LOGBOOK_DIR")
     )
 
-  match options.command {
-    :serve(programs_file) => serve(folder, programs_file.path())
+  run(folder, options.command) catch stop {
+    return io.report(stop.exit.code, "logbook: {system.unquoted_line(stop.message)}")
   }
+
+  Exit.done.code
 }

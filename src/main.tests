@@ -3,7 +3,9 @@
 import exec { Script }
 import net
 import tasks
-import server/scenarios { CommandResult, main_host, run_command, wait }
+import server/scenarios {
+  CommandResult, main_host, run_command, set_disk_fault, start_command, wait,
+}
 import ./ancestry { Lineage }
 import ./callers { Callers }
 
@@ -89,5 +91,62 @@ test "a second daemon doesn't start" {
     expect run_command("--dir club serve programs.json")
       == CommandResult { exit_code: 1, stderr: "logbook: another daemon is using club\n" }
     expect exchange([takeoff_line + "\n"]).contains("recorded")
+  })
+}
+
+fn said(arguments: Str) -> Text {
+  result = run_command(arguments)
+  "{result.exit_code} {result.stdout}{result.stderr}".trim()
+}
+
+test "the client sends each kind of entry" {
+  with_daemon(() => {
+    expect said("takeoff k8 07:00 --id a --pilot Ann")
+      == "0 entry 1 recorded: K8's flight 1 is open"
+    expect said("takeoff K8 07:00 --id a --pilot Ann")
+      == "0 entry 1 was already recorded: K8's flight 1 is open"
+    expect said("landing K8 08:00 --id b --pilot Bo")
+      == "0 entry 2 recorded: K8's landing is HELD for a person to check: the takeoff names another pilot"
+    expect said("pair 1 2 --id c") == "0 entry 3 recorded: K8's flight 1 has landed"
+    expect said("correct 1 --id d --glider k13 --time 07:05 --reason typo")
+      == "0 entry 4 recorded: K13's flight 1 is open"
+    expect said("withdraw 2 --id e --reason typo") == "0 entry 5 recorded: entry 2 is withdrawn"
+  })
+}
+
+test "the client's exit code says whether to send the entry again" {
+  with_daemon(() => {
+    expect said("takeoff K8 noon --id a").starts_with("2 logbook: a time is written as")
+    expect said("takeoff K8/ 07:00 --id a").starts_with("2 logbook: a glider's name")
+    expect said("withdraw 1 --id a --reason typo").starts_with("1 logbook: refused: entry 1 isn't")
+    main_host().kill()
+    expect said("takeoff K8 07:00 --id a").starts_with("3 logbook: not confirmed")
+  })
+}
+
+test "the client waits for a daemon that's restarting" {
+  with_daemon(() => {
+    main_host().kill()
+    process = start_command("takeoff K8 07:00 --id a")
+    wait(3s)
+    main_host().start()
+    expect process.wait_for_exit(10s) == 0
+  })
+}
+
+test "a full disk gets no acknowledgment, and the entry goes in once there's room" {
+  with_daemon(() => {
+    set_disk_fault(:full)
+    expect said("takeoff K8 07:00 --id a").starts_with("3 logbook: not confirmed")
+    set_disk_fault(:ok)
+    expect said("takeoff K8 07:00 --id a") == "0 entry 1 recorded: K8's flight 1 is open"
+  })
+}
+
+test "callers that send the same entry at once share one number" {
+  with_daemon(() => {
+    replies = simulate(only: [], () => tasks.map_index(3, _ => said("takeoff K8 07:00 --id a")))
+    expect replies.all(reply => reply.starts_with("0 entry 1 "))
+    expect replies.count(reply => reply.contains("already")) == 2
   })
 }

@@ -1,0 +1,46 @@
+// Sends one request to the daemon.
+import error
+import json
+import net
+import streams
+import tasks
+import zone { Zone }
+import ./entries { Request }
+import ./protocol { Reply, Why }
+
+const retry_delay = 200ms
+
+// Tries until the daemon has recorded or refused the request, or until `patience` runs out.
+pub fn send(folder: Path, request: Request, patience: Duration) -> Reply {
+  deadline = Clock.monotonic() + patience
+  loop {
+    reply = tasks.limit_waits(deadline - Clock.monotonic(), () => ask(folder, request)) catch e {
+      :try_again(Why { reason: "no answer from the daemon: {e}" })
+    }
+
+    if reply is not :try_again(_) or Clock.monotonic() + retry_delay >= deadline { return reply }
+    if tasks.sleep(retry_delay) is not :woke { return reply }
+  }
+}
+
+fn ask(folder: Path, request: Request) -> Reply {
+  connection = net.connect_at(protocol.socket_in(folder))
+  connection.add("{json.encode(request)}\n")
+  var lines = streams.LineReader.new(protocol.max_line_bytes)
+  if not connection.next_line(edit lines) { fail error.other("it hung up") }
+  json.decode<Reply>(lines.line())
+}
+
+pub table BadTime | reason: Str {
+  unreadable      | "a time is written as 14:05, 2027-03-01T14:05 or 2027-03-01T14:05:00+01:00"
+  clock_change    | "the clocks changed around that time, so write it with its date and offset"
+}
+
+// A time with no date is today's, and one with no offset is local.
+pub fn read_time(text: Str, local: Zone, now: Moment) -> Moment {
+  full = if text.contains("T") { copy text } else { "{local.to_local(now).date}T{text}" }
+  parsed = zone.parse_iso8601(full) else fail BadTime.unreadable
+  if not text.contains(":") { fail BadTime.unreadable }  // ISO 8601 would read 14.30 as 14:18.
+  :unique(moment) = parsed.moment_in(local) else fail BadTime.clock_change
+  moment
+}
