@@ -5,11 +5,15 @@ import io
 import settings
 import sockets
 import system
+import time { Date }
 import zone
+import ./book
 import ./client
 import ./daemon
 import ./entries { Action, Correction, Glider, Label, Pairing, Report, Request, Withdrawal }
+import ./journal
 import ./programs { Approved }
+import ./sheet
 
 // A glider club's flight log.
 data Options {
@@ -24,6 +28,7 @@ type Command =
   | correct(entry: Int, CorrectOptions)  // change a takeoff or a landing
   | withdraw(entry: Int, WithdrawOptions)  // strike out a takeoff or a landing
   | pair(takeoff: Int, landing: Int, PairOptions)  // say which flight a landing ends
+  | sheet(date: Date?)  // print the day's flights, and the gliders that are unaccounted for
 
 data ReportOptions {
   id: Label,  // a name for this entry, which is the same in every retry
@@ -51,11 +56,12 @@ Options is cli.Cli { dir as "--dir FOLDER", command as "COMMAND" }
 
 const patience = 10s
 
-table Exit    | code: u8 {
-  done        | 0
-  failed      | 1
-  bad_usage   | 2
-  unconfirmed | 3
+table Exit        | code: u8 {
+  done            | 0
+  failed          | 1
+  bad_usage       | 2
+  unconfirmed     | 3
+  needs_attention | 4
 }
 
 // Ends the command with a message.
@@ -86,6 +92,22 @@ fn send(folder: Path, id: Label, action: Action) {
       exit: :unconfirmed,
       message: "not confirmed, so send it again with the same id: {why.reason}",
     }
+  }
+}
+
+fn read_book(folder: Path) -> book.Book {
+  journal.read(folder) catch e {
+    fail Stop { exit: :failed, message: "the logbook in {folder.display()} can't be read: {e}" }
+  }
+}
+
+fn print_sheet(folder: Path, date: Date?) {
+  local = local_zone()
+  day = sheet.Day { date: date else local.to_local(Clock.now()).date, local }
+  page = sheet.render(read_book(folder), day)
+  Console.print(page.text.trim_end())
+  if page.needs_attention {
+    fail Stop { exit: :needs_attention, message: "a flight or a landing needs attention" }
   }
 }
 
@@ -130,6 +152,7 @@ fn run(folder: Path, command: Command) {
       send(folder, options.id, :withdraw(Withdrawal { entry, reason: options.reason }))
     :pair(takeoff, landing, options) =>
       send(folder, options.id, :pair(Pairing { takeoff, landing }))
+    :sheet(date) => print_sheet(folder, date)
   }
 }
 

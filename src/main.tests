@@ -150,3 +150,22 @@ test "callers that send the same entry at once share one number" {
     expect replies.count(reply => reply.contains("already")) == 2
   })
 }
+
+test "anyone can read the sheet, whether or not the daemon is running" {
+  with_daemon(() => {
+    expect said("sheet") == "0 Flight sheet for 2027-03-01\n\nEvery logged flight has landed."
+    _ = said("takeoff K8 07:00 --id a")
+    Callers.position = none
+    sheet = said("sheet")
+    expect sheet.starts_with("4 ") and sheet.contains("UNACCOUNTED FOR")
+    main_host().power_loss()
+    expect said("sheet") == sheet
+  })
+}
+
+test "the wrong folder doesn't give an all-clear" {
+  with_daemon(() => {
+    expect said("--dir elsewhere sheet")
+      .starts_with("1 logbook: the logbook in elsewhere can't be read")
+  })
+}

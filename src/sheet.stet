@@ -1,0 +1,153 @@
+// The duty officer's sheet.
+import time { Date }
+import unicode
+import zone { Zone }
+import ./book { Book }
+import ./entries { Action, Correction, Entry }
+import ./flights { Flight, Held, Movement }
+
+pub data Sheet { text: Text, needs_attention: Bool }
+
+// The day that a sheet is for, in the club's time zone.
+pub data Day { date: Date, local: Zone }
+
+fn Day.has(self, moment: Moment) -> Bool { @local.to_local(moment).date == @date }
+
+// A time on any other day shows its date too.
+fn Day.show(self, moment: Moment) -> Text {
+  @local.format(if @has(moment) { "%H:%M" } else { "%Y-%m-%d %H:%M" }, moment)
+}
+
+// Open flights and held landings are listed whatever their date, so midnight can't hide one.
+pub fn render(logbook: Book, day: Day) -> Sheet {
+  outcome = logbook.outcome()
+  all = outcome.flights.sorted_by(flight => (flight.takeoff.at, flight.takeoff.number))
+  open = all.filter(flight => flight.landing is none)
+  held = outcome.held.sorted_by(item => item.landing.number)
+  flown = all.filter(flight => day.has(flight.takeoff.at))
+
+  var text = "Flight sheet for {day.date}\n"
+  if open.is_empty() and held.is_empty() { text.add("\nEvery logged flight has landed.\n") }
+  text.add(
+    section(
+      "UNACCOUNTED FOR",
+      "Flight,Glider,Pilot,Takeoff,Sent by",
+      open.map(flight => movement_row(flight.takeoff, day)),
+    )
+  )
+  text.add(
+    section(
+      "LANDINGS FOR A PERSON TO CHECK",
+      "Entry,Glider,Pilot,Landing,Sent by,Why",
+      held.map(item => held_row(item, day)),
+    )
+  )
+  text.add(
+    section(
+      "Flights",
+      "Flight,Glider,Pilot,Takeoff,Sent by,Landing,Entry,Sent by,Time",
+      flown.map(flight => flight_row(flight, day)),
+    )
+  )
+  text.add(section("Totals", "Glider,Landed,Time", total_rows(flown)))
+  text.add(section("Changes", "Entry,When,Sent by,What", change_rows(logbook.entries, day)))
+  Sheet { text, needs_attention: not open.is_empty() or not held.is_empty() }
+}
+
+fn section(title: Str, headings: Str, rows: [List<Text>]) -> Text {
+  if rows.is_empty() { return "" }
+  var lines: List<List<Text>> = [headings.split(',').map(heading => copy heading)]
+  lines.extend(rows)
+  "\n{title}\n{unicode.format_table(lines, [])}"
+}
+
+fn movement_row(movement: Movement, day: Day) -> List<Text> {
+  [
+    "{movement.number}",
+    movement.glider,
+    movement.pilot else "-",
+    day.show(movement.at),
+    movement.program,
+  ]
+}
+
+fn held_row(held: Held, day: Day) -> List<Text> {
+  var row = movement_row(held.landing, day)
+  row.push(held.doubt.reason)
+  row
+}
+
+fn flight_row(flight: Flight, day: Day) -> List<Text> {
+  var row = movement_row(flight.takeoff, day)
+  if flight.landing is some(landing) {
+    row.append([
+      day.show(landing.at),
+      "{landing.number}",
+      landing.program,
+      hours(minutes(flight.takeoff, landing)),
+    ])
+  } else {
+    row.push("NONE")
+  }
+
+  row
+}
+
+// Each flight is rounded to the nearest minute before it's added up, so that the columns agree.
+fn minutes(takeoff: Movement, landing: Movement) -> Int {
+  (landing.at - takeoff.at + 30s).seconds() / 60
+}
+
+fn hours(count: Int) -> Text { "{count / 60}:{(count % 60).zero_pad(2)}" }
+
+fn total_rows(flown: [Flight]) -> List<List<Text>> {
+  var by_glider = Map<Text, List<Int>>(), all = List<Int>()
+  for flight in flown {
+    length = minutes(flight.takeoff, flight.landing else continue)
+    by_glider.get_or_insert(flight.takeoff.glider, []).push(length)
+    all.push(length)
+  }
+
+  var rows = by_glider.keys().sorted().map(glider => total_row(glider, by_glider[glider]))
+  if not all.is_empty() { rows.push(total_row("All", all)) }
+  rows
+}
+
+fn total_row(name: Str, lengths: [Int]) -> List<Text> {
+  [name, "{lengths.size}", hours(lengths.sum())]
+}
+
+// The changes that were made on this day, or to something that was first logged for this day.
+fn change_rows(all: [Entry], day: Day) -> List<List<Text>> {
+  var rows = List<List<Text>>()
+  for position, entry in all {
+    (number, verb, details) = match entry.request.action {
+      :takeoff(_) | :landing(_) => continue
+      :correct(correction) =>
+        (correction.entry, "corrected", " to {new_values(correction, day)}: {correction.reason}")
+      :withdraw(withdrawal) => (withdrawal.entry, "withdrew", ": {withdrawal.reason}")
+      :pair(pairing) => (pairing.takeoff, "paired", " with landing {pairing.landing}")
+    }
+
+    (kind, report) = match all[number - 1].request.action {
+      :takeoff(first) => ("takeoff", first)
+      :landing(first) => ("landing", first)
+      else => panic("the book only lets a takeoff or a landing be changed")
+    }
+
+    if day.has(entry.received) or day.has(report.at) {
+      what = "{verb} {kind} {number} ({report.glider} at {day.show(report.at)}){details}"
+      rows.push(["{position + 1}", day.show(entry.received), entry.sender.program, what])
+    }
+  }
+
+  rows
+}
+
+fn new_values(correction: Correction, day: Day) -> Text {
+  var values = List<Text>()
+  if correction.glider is some(glider) { values.push(glider) }
+  if correction.at is some(moment) { values.push(day.show(moment)) }
+  if correction.pilot is some(pilot) { values.push("pilot {pilot}") }
+  values.join(", ")
+}

@@ -1,0 +1,82 @@
+import ./entries { Report }
+import ./samples { at, book_of, correction, landing, pair, takeoff, withdrawal }
+
+fn sheet_of(actions: [Action], date: Str = "2027-03-01", tz: Str = "UTC0") -> Sheet {
+  render(book_of(actions), Day {
+    date: Date.parse(date) else panic("that's a date"),
+    local: zone.parse_posix(tz) else panic("that's a zone"),
+  })
+}
+
+test "the sheet begins with what needs a person" {
+  sheet = sheet_of([
+    :takeoff(Report { glider: "K8", at: at(10, 0), pilot: "Ann" }),
+    takeoff("K13", at(10, 5)),
+    landing("K8", at(11, 30)),
+    landing("K13", at(10, 5)),
+    pair(2, 4),
+    takeoff("K8", at(12, 0)),
+    landing("K8", at(12, 40) + 30s),
+    takeoff("LS4", at(13, 0)),
+    landing("LS8", at(17, 0)),
+    takeoff("K13", at(14, 0)),
+    withdrawal(10),
+    correction(8, time: at(13, 10)),
+  ])
+
+  expect sheet.needs_attention
+  expect sheet.text == """
+    Flight sheet for 2027-03-01
+
+    UNACCOUNTED FOR
+    Flight  Glider  Pilot  Takeoff  Sent by
+    8       LS4     -      13:10    screen
+
+    LANDINGS FOR A PERSON TO CHECK
+    Entry  Glider  Pilot  Landing  Sent by  Why
+    9      LS8     -      17:00    screen   no open flight comes before it
+
+    Flights
+    Flight  Glider  Pilot  Takeoff  Sent by  Landing  Entry  Sent by  Time
+    1       K8      Ann    10:00    screen   11:30    3      screen   1:30
+    2       K13     -      10:05    screen   10:05    4      screen   0:00
+    6       K8      -      12:00    screen   12:40    7      screen   0:41
+    8       LS4     -      13:10    screen   NONE
+
+    Totals
+    Glider  Landed  Time
+    K13     1       0:00
+    K8      2       2:11
+    All     3       2:11
+
+    Changes
+    Entry  When   Sent by  What
+    5      23:00  screen   paired takeoff 2 (K13 at 10:05) with landing 4
+    11     23:00  screen   withdrew takeoff 10 (K13 at 14:00): entered twice
+    12     23:00  screen   corrected takeoff 8 (LS4 at 13:00) to 13:10: mistyped
+
+    """
+}
+
+test "a missing glider and a held landing are on every day's sheet" {
+  action = each(takeoff("K8", at(10, 0)), landing("K8", at(10, 0)))
+  sheet = sheet_of([action], date: each("2027-02-28", "2027-03-02", "2030-01-01"))
+  expect sheet.needs_attention and sheet.text.contains("K8      -      2027-03-01 10:00")
+  expect not sheet.text.contains("has landed")
+}
+
+test "a flight belongs to the local day of its takeoff" {
+  flight = [takeoff("K8", at(21, 0)), landing("K8", at(22, 0))]
+  expect sheet_of(flight, tz: "NZDT-13") == Sheet {
+    text: "Flight sheet for 2027-03-01\n\nEvery logged flight has landed.\n",
+    needs_attention: false,
+  }
+
+  expect sheet_of(flight, date: "2027-03-02", tz: "NZDT-13").text
+    .contains("10:00    screen   11:00")
+}
+
+test "a pilot's name can't erase a line of the sheet" {
+  sheet = sheet_of([:takeoff(Report { glider: "K8", at: at(10, 0), pilot: "\u{1b}[2K\r" })])
+  expect not sheet.text.contains("\u{1b}") and not sheet.text.contains("\r")
+}
