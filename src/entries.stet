@@ -48,4 +48,5 @@ pub data Entry { sender: Sender, received: Moment, request: Request }
 
 pub Action is Json { tag = :member("type") }
 pub Request is Json
+pub Sender is Json
 pub Entry is Bytes { is_saved = true }

@@ -2,6 +2,7 @@
 import cli
 import error
 import io
+import json { Json }
 import settings
 import sockets
 import system
@@ -10,7 +11,7 @@ import zone
 import ./book
 import ./client
 import ./daemon
-import ./entries { Action, Correction, Glider, Label, Pairing, Report, Request, Withdrawal }
+import ./entries { Action, Correction, Glider, Label, Pairing, Report, Request, Sender, Withdrawal }
 import ./journal
 import ./programs { Approved }
 import ./sheet
@@ -29,6 +30,7 @@ type Command =
   | withdraw(entry: Int, WithdrawOptions)  // strike out a takeoff or a landing
   | pair(takeoff: Int, landing: Int, PairOptions)  // say which flight a landing ends
   | sheet(date: Date?)  // print the day's flights, and the gliders that are unaccounted for
+  | entries  // print every entry and who sent it, as lines of JSON
 
 data ReportOptions {
   id: Label,  // a name for this entry, which is the same in every retry
@@ -111,6 +113,24 @@ fn print_sheet(folder: Path, date: Date?) {
   }
 }
 
+data Listed is Json { entry: Int, sender: Sender, received: Moment, id: Label, action: Action }
+
+fn print_entries(folder: Path) {
+  logbook = read_book(folder)
+  for position, entry in logbook.entries {
+    Request { id, action } = entry.request
+    listed = Listed {
+      entry: position + 1,
+      sender: entry.sender,
+      received: entry.received,
+      id,
+      action,
+    }
+
+    Console.print(json.encode(listed))
+  }
+}
+
 fn local_zone() -> zone.Zone {
   zone.local(system.time_zone()) catch e { fail Stop { exit: :bad_usage, message: "{e}" } }
 }
@@ -153,6 +173,7 @@ fn run(folder: Path, command: Command) {
     :pair(takeoff, landing, options) =>
       send(folder, options.id, :pair(Pairing { takeoff, landing }))
     :sheet(date) => print_sheet(folder, date)
+    :entries => print_entries(folder)
   }
 }
 

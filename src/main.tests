@@ -169,3 +169,13 @@ test "the wrong folder doesn't give an all-clear" {
       .starts_with("1 logbook: the logbook in elsewhere can't be read")
   })
 }
+
+test "the list of entries has who sent each one" {
+  with_daemon(() => {
+    _ = said("takeoff K8 07:00 --id a")
+    listed = json.parse(run_command("entries").stdout) catch e { panic("{e}") }
+    expect listed.at("sender").json() == `{"program":"screen","is_attended":true,"process":77}`
+    expect listed.at("action").json()
+      == `{"type":"takeoff","glider":"K8","at":"2027-03-01T07:00:00.000Z"}`
+  })
+}
