@@ -32,14 +32,14 @@ fn ask(folder: Path, request: Request) -> Reply {
 }
 
 pub table BadTime | reason: Str {
-  unreadable      | "a time is written as 14:05, 2027-03-01T14:05 or 2027-03-01T14:05:00+01:00"
-  clock_change    | "the clocks changed around that time, so write it with its date and offset"
+  unreadable      | "a time is written as 2027-03-01T14:05 or 2027-03-01T14:05:00+01:00"
+  clock_change    | "the clocks changed around that time, so write it with its offset"
 }
 
-// A time with no date is today's, and one with no offset is local.
-pub fn read_time(text: Str, local: Zone, now: Moment) -> Moment {
-  full = if text.contains("T") { copy text } else { "{local.to_local(now).date}T{text}" }
-  parsed = zone.parse_iso8601(full) else fail BadTime.unreadable
+// A time with no offset is local. It needs its date, or a landing that was retried the next day
+// could close that day's flight.
+pub fn read_time(text: Str, local: Zone) -> Moment {
+  parsed = zone.parse_iso8601(text) else fail BadTime.unreadable
   if not text.contains(":") { fail BadTime.unreadable }  // ISO 8601 would read 14.30 as 14:18.
   :unique(moment) = parsed.moment_in(local) else fail BadTime.clock_change
   moment

@@ -137,9 +137,7 @@ fn local_zone() -> zone.Zone {
 
 fn read_time(text: Str) -> Moment {
   local = local_zone()
-  client.read_time(text, local, Clock.now()) catch e {
-    fail Stop { exit: :bad_usage, message: e.reason }
-  }
+  client.read_time(text, local) catch e { fail Stop { exit: :bad_usage, message: e.reason } }
 }
 
 fn read_glider(text: Str) -> Glider {
