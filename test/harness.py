@@ -1,0 +1,62 @@
+"""Helpers for the Python scripts, each of which also plays its own approved program."""
+import contextlib
+import json
+import os
+import socket
+import subprocess
+import sys
+import time
+
+PROGRAM = os.environ["PROGRAM"]
+
+
+@contextlib.contextmanager
+def daemon():
+    """Runs a daemon whose one program is this script, with the argument "family"."""
+    command = [sys.executable, os.path.abspath(sys.argv[0]), "family"]
+    with open("programs.json", "w") as file:
+        json.dump({"programs": [{"name": "screen", "command": command, "attended": True}]}, file)
+    process = subprocess.Popen([PROGRAM, "--dir", "club", "serve", "programs.json"])
+    try:
+        yield process
+    finally:
+        process.kill()
+        process.wait()
+
+
+def is_family():
+    return sys.argv[1:] == ["family"]
+
+
+def wait_for(test, seconds=40):
+    deadline = time.monotonic() + seconds
+    while not test():
+        assert time.monotonic() < deadline, "it took too long"
+        time.sleep(0.005)
+
+
+def request(id, kind, glider, at):
+    action = {"type": kind, "glider": glider, "at": time.strftime("%FT%TZ", time.gmtime(at))}
+    return json.dumps({"id": id, "action": action}).encode() + b"\n"
+
+
+def connect():
+    connection = socket.socket(socket.AF_UNIX)
+    connection.connect("club/socket")
+    return connection
+
+
+def ask(line):
+    with connect() as connection:
+        connection.sendall(line)
+        return json.loads(connection.makefile().readline())
+
+
+def run(*arguments):
+    return subprocess.run([PROGRAM, "--dir", "club", *arguments], capture_output=True, text=True)
+
+
+def entries():
+    result = run("entries")
+    assert result.returncode == 0, result.stderr
+    return [json.loads(line) for line in result.stdout.splitlines()]
