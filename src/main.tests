@@ -154,7 +154,7 @@ test "callers that send the same entry at once share one number" {
 
 test "anyone can read the sheet, whether or not the daemon is running" {
   with_daemon(() => {
-    expect said("sheet") == "0 Flight sheet for 2027-03-01\n\nEvery logged flight has landed."
+    expect said("sheet") == "0 Flight sheet for 2027-03-01\n\nNo takeoffs are logged for this day."
     _ = said("takeoff K8 2027-03-01T07:00 --id a")
     Callers.position = none
     sheet = said("sheet")

@@ -27,7 +27,13 @@ pub fn render(logbook: Book, day: Day) -> Sheet {
   flown = all.filter(flight => day.has(flight.takeoff.at))
 
   var text = "Flight sheet for {day.date}\n"
-  if open.is_empty() and held.is_empty() { text.add("\nEvery logged flight has landed.\n") }
+  needs_attention = not open.is_empty() or not held.is_empty()
+  if flown.is_empty() {
+    text.add("\nNo takeoffs are logged for this day.\n")
+  } else if not needs_attention {
+    text.add("\nEvery logged flight has landed.\n")
+  }
+
   text.add(
     section(
       "UNACCOUNTED FOR",
@@ -51,7 +57,7 @@ pub fn render(logbook: Book, day: Day) -> Sheet {
   )
   text.add(section("Totals", "Glider,Landed,Time", total_rows(flown)))
   text.add(section("Changes", "Entry,When,Sent by,What", change_rows(logbook.entries, day)))
-  Sheet { text, needs_attention: not open.is_empty() or not held.is_empty() }
+  Sheet { text, needs_attention }
 }
 
 fn section(title: Str, headings: Str, rows: [List<Text>]) -> Text {

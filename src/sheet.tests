@@ -68,12 +68,18 @@ test "a missing glider and a held landing are on every day's sheet" {
 test "a flight belongs to the local day of its takeoff" {
   flight = [takeoff("K8", at(21, 0)), landing("K8", at(22, 0))]
   expect sheet_of(flight, tz: "NZDT-13") == Sheet {
-    text: "Flight sheet for 2027-03-01\n\nEvery logged flight has landed.\n",
+    text: "Flight sheet for 2027-03-01\n\nNo takeoffs are logged for this day.\n",
     needs_attention: false,
   }
 
   expect sheet_of(flight, date: "2027-03-02", tz: "NZDT-13").text
     .contains("10:00    screen   11:00")
+}
+
+test "the all-clear needs every flight to have landed" {
+  day = [takeoff("K8", at(10, 0)), landing("K8", at(11, 0))]
+  expect sheet_of(day).text.contains("Every logged flight has landed.")
+  expect not sheet_of(day + [takeoff("K13", at(-20, 0))]).text.contains("has landed")
 }
 
 test "a pilot's name can't erase a line of the sheet" {
