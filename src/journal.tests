@@ -33,3 +33,12 @@ test "a landing that couldn't be saved closes no flight" {
 test "a folder with no logbook isn't read as an empty one" {
   expect read("club") fails error.Error { cause: :missing, .. }
 }
+
+test "a damaged entry isn't skipped" {
+  var journal = Journal.open("club")
+  _ = journal.record(entry("a", takeoff("G-CKAB", at(10, 0))))
+  _ = journal.record(entry("b", takeoff("K13", at(10, 5))))
+  edit file = Fs.files["club/entries.0"]
+  file[file.find_bytes("G-CKAB") else panic("the first entry is in the file")] = 'D'
+  expect read("club") fails error.Error { cause: :damaged, .. }
+}
