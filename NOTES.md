@@ -12,3 +12,18 @@
 4. An entry appears once, however often it's sent.
 5. A glider is only marked as home by a landing that can't belong to another flight, or by a person.
 6. A flight with no landing, and a landing with no flight, stay on the sheet until somebody deals with them.
+
+## Other rules
+- A caller's ancestry is checked when it connects, and a connection carries one request. One that's silent for 10 seconds is closed.
+- A caller in another user or network namespace, such as a sandboxed browser, is refused, because its process number can't be confirmed.
+- A program's leftover helpers are refused once it has ended, and so are those of an earlier daemon.
+- Programs get no standard input and share the daemon's output. One that can't be started is logged, and the others still run. `keep_running` waits 5 seconds between starts.
+- Ids belong to a program's name, so renaming a program makes its retries new entries. The same id with other contents is refused.
+- A glider's name is 1 to 16 letters, digits or hyphens, in capitals. There's no fleet list, and G-CKAB isn't GCKAB. An id, a name or a reason is at most 200 bytes.
+- A well-formed takeoff or landing is never refused for looking odd, such as a takeoff in the future.
+- A takeoff and a landing at the same instant go to a person.
+- A person can't pair two gliders, a landing that's before its takeoff, or one that's still to come.
+- A correction undoes its entry's pairing, and a new pairing replaces an old one. The half that's left behind is only matched again by a person, or after a correction.
+- A withdrawal can't be undone. Send the takeoff or the landing again, with a new id.
+- Open flights and held landings are on every day's sheet. Flight times belong to the local day of the takeoff, and each is rounded to the nearest minute before it's added up.
+- A damaged logbook stops the daemon from starting and the sheet from printing. Damage to the very last entry looks like a write that a crash cut short, so that entry is dropped, and the daemon logs it.
