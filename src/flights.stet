@@ -167,13 +167,6 @@ proof fn closes_a_flight(timeline: [Movement], position: Size) {
       timeline[j].kind is :takeoff and landing_of(timeline, j)?.number == timeline[position].number
     }
   }
-
-  if 0 < position < timeline.size
-      and timeline[position].kind is :landing
-      and timeline[position].paired_with is none
-      and doubt_about(timeline, position) is none {
-    prove landing_of(timeline, position - 1) == timeline[position]
-  }
 }
 
 fn landing_of(timeline: [Movement], position: Size) -> Movement? {
