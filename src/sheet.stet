@@ -28,9 +28,7 @@ pub fn render(logbook: Book, day: Day) -> Sheet {
 
   var text = "Flight sheet for {day.date}\n"
   needs_attention = not open.is_empty() or not held.is_empty()
-  if flown.is_empty() {
-    text.add("\nNo takeoffs are logged for this day.\n")
-  } else if not needs_attention {
+  if not needs_attention and not flown.is_empty() {
     text.add("\nEvery logged flight has landed.\n")
   }
 
@@ -48,6 +46,7 @@ pub fn render(logbook: Book, day: Day) -> Sheet {
       held.map(item => held_row(item, day)),
     )
   )
+  if flown.is_empty() { text.add("\nNo takeoffs are logged for this day.\n") }
   text.add(
     section(
       "Flights",
