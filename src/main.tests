@@ -4,7 +4,7 @@ import exec { Script }
 import net
 import tasks
 import server/scenarios {
-  CommandResult, main_host, run_command, set_disk_fault, start_command, wait,
+  CommandResult, main_host, run_command, set_disk_fault, start_command, wait, write_file,
 }
 import ./ancestry { Lineage }
 import ./callers { Callers }
@@ -218,5 +218,85 @@ test "a caller whose ancestry can't be confirmed gets nothing in" {
     expect exchange([takeoff_line + "\n"])
       == "\{\"status\":\"{status}\",\"reason\":\"{refusal.reason}\"}\n"
     expect run_command("entries") == CommandResult {}
+  })
+}
+
+fn screen(arguments: Str) -> Text {
+  Callers.position = 0
+  said(arguments)
+}
+
+fn treasurer(arguments: Str) -> Text {
+  Callers.position = 1
+  said(arguments)
+}
+
+// An earlier version wrote these files, and the zeros that it reserved have been cut off. In the
+// last entry, the treasurer makes a match by correcting a pilot.
+const old_logbook = embed "old_logbook/"
+
+test "a logbook in which a script made a match still opens, with the same sheet" {
+  with_daemon(() => {
+    main_host().kill()
+    for (name, contents) in old_logbook { write_file("club/{name}", contents) }
+    main_host().start()
+
+    expect treasurer("correct 1 --id c --pilot Bob --reason billing")
+      == "0 entry 3 was already recorded: LS8's flight 1 has landed"
+    expect run_command("entries").stdout.lines().size == 3
+    expect said("sheet 2027-01-05") == """
+      0 Flight sheet for 2027-01-05
+
+      Every logged flight has landed.
+
+      Flights
+      Flight  Glider  Pilot  Takeoff  Sent by  Landing  Entry  Sent by  Time
+      1       LS8     Bob    14:00    screen   15:00    2      screen   1:00
+
+      Totals
+      Glider  Landed  Time
+      LS8     1       1:00
+      All     1       1:00
+
+      Changes
+      Entry  When              Sent by    What
+      3      2027-01-06 06:07  treasurer  corrected takeoff 1 (LS8 at 14:00) to pilot Bob: billing
+      """
+    expect screen("takeoff K8 2027-01-05T16:00 --id d")
+      == "0 entry 4 recorded: K8's flight 4 is open"
+  })
+}
+
+// The rows under one heading of the sheet for 5 January, with one space between columns.
+fn rows_under(heading: Str) -> List<Text> {
+  sections = run_command("sheet 2027-01-05").stdout
+  section =
+    sections.split_text("\n\n").first_where(text => text.starts_with(heading)) else return []
+  section.lines()[2..].map(row => row.words().list().join(" "))
+}
+
+test "a script may correct one flight while another is in doubt" {
+  with_daemon(() => {
+    _ = screen("takeoff K8 2027-01-05T09:00 --id a")
+    _ = screen("landing K8 2027-01-05T09:30 --id b")
+    _ = screen("takeoff K8 2027-01-05T14:00 --id c --pilot Ann")
+    _ = screen("landing K8 2027-01-05T15:00 --id d --pilot Bob")
+    expect treasurer("correct 1 --id e --pilot Cy --reason billing")
+      == "0 entry 5 recorded: K8's flight 1 has landed, and it has 1 other flight open"
+    expect rows_under("Flights")
+      == ["1 K8 Cy 09:00 screen 09:30 2 screen 0:30", "3 K8 Ann 14:00 screen NONE"]
+    expect rows_under("LANDINGS") == ["4 K8 Bob 15:00 screen the takeoff names another pilot"]
+  })
+}
+
+test "a script's late landing may fill a gap, and so clear a doubt" {
+  with_daemon(() => {
+    _ = screen("takeoff K8 2027-01-05T10:00 --id a")
+    _ = screen("takeoff K8 2027-01-05T11:00 --id b")
+    expect screen("landing K8 2027-01-05T11:30 --id c").contains("HELD")
+    expect treasurer("landing K8 2027-01-05T10:30 --id d")
+      == "0 entry 4 recorded: K8's flight 1 has landed"
+    expect rows_under("Flights")
+      == ["1 K8 - 10:00 screen 10:30 4 treasurer 0:30", "2 K8 - 11:00 screen 11:30 3 screen 0:30"]
   })
 }
