@@ -300,3 +300,51 @@ test "a script's late landing may fill a gap, and so clear a doubt" {
       == ["1 K8 - 10:00 screen 10:30 4 treasurer 0:30", "2 K8 - 11:00 screen 11:30 3 screen 0:30"]
   })
 }
+
+const left_to_a_person = "1 logbook: refused: a person has to make this correction"
+
+test "a script can't mark a glider as home by correcting a pilot" {
+  with_daemon(() => {
+    _ = screen("takeoff LS8 2027-01-05T14:00 --id a --pilot Ann")
+    _ = screen("landing LS8 2027-01-05T15:00 --id b --pilot Bob")
+    expect treasurer("correct 1 --id c --pilot Bob --reason billing").starts_with(left_to_a_person)
+    expect treasurer("correct 2 --id d --pilot Ann --reason billing").starts_with(left_to_a_person)
+    expect run_command("entries").stdout.lines().size == 2
+    expect rows_under("UNACCOUNTED") == ["1 LS8 Ann 14:00 screen"]
+    expect rows_under("LANDINGS") == ["2 LS8 Bob 15:00 screen the takeoff names another pilot"]
+    expect run_command("sheet 2027-01-05").exit_code == 4
+
+    // Once a person has made the match, the refused correction goes in under its own id.
+    expect screen("correct 2 --id e --pilot Ann --reason misheard")
+      == "0 entry 3 recorded: LS8's flight 1 has landed"
+    expect rows_under("Flights") == ["1 LS8 Ann 14:00 screen 15:00 2 screen 1:00"]
+    expect treasurer("correct 2 --id d --pilot Ann --reason billing")
+      == "0 entry 4 recorded: LS8's flight 1 has landed"
+  })
+}
+
+test "a script can't mark a glider as home by correcting a time" {
+  with_daemon(() => {
+    _ = screen("takeoff LS4 2027-01-05T14:00 --id a")
+    expect screen("landing LS4 2027-01-05T13:00 --id b").contains("HELD")
+    expect treasurer("correct 1 --id c --time 2027-01-05T12:00 --reason billing")
+      .starts_with(left_to_a_person)
+    expect treasurer("correct 2 --id d --time 2027-01-05T13:30 --reason billing")
+      .starts_with("0 entry 3 recorded: LS4's landing is HELD")
+  })
+}
+
+test "a script may reopen a flight, but can't close it again" {
+  with_daemon(() => {
+    _ = screen("takeoff K8 2027-01-05T10:00 --id a")
+    _ = screen("landing K8 2027-01-05T10:30 --id b")
+    later_landing = "correct 2 --id c --time 2027-01-05T10:40 --reason billing"
+    expect treasurer(later_landing) == "0 entry 3 recorded: K8's flight 1 has landed"
+    expect rows_under("Flights") == ["1 K8 - 10:00 screen 10:40 2 screen 0:40"]
+    expect treasurer("correct 1 --id d --time 2027-01-05T11:00 --reason billing")
+      == "0 entry 4 recorded: K8's flight 1 is open"
+    expect treasurer("correct 1 --id e --time 2027-01-05T10:00 --reason billing")
+      .starts_with(left_to_a_person)
+    expect treasurer(later_landing).starts_with("0 entry 3 was already recorded")
+  })
+}
