@@ -142,3 +142,94 @@ test "a script can correct a time, but can't settle a doubt" {
   action = each(pair(2, 3), withdrawal(1), correction(1, glider: "K13"))
   expect logbook.review(entry("a", action, is_attended: false)) == :refused(:needs_a_person)
 }
+
+// Each closed flight, as the numbers of its takeoff and its landing.
+fn matches(logbook: Book) -> List<(Int, Int)> {
+  logbook.outcome().flights
+    .filter_map(flight => (flight.takeoff.number, try flight.landing?.number))
+}
+
+// Tries corrections to every movement, and compares each with what it does when a person sends it.
+fn check_corrections_by_script(logbook: Book) {
+  // These fall before, on, between and after the times of the steps below.
+  times = [at(-4, 0), at(7, 30), at(9, 0), at(9, 30), at(10, 2), at(22, 30), at(23, 30)]
+  before = matches(logbook)
+  for number, _ in logbook.movements {
+    actions = times.map(time => correction(number, time: time)) + [
+      correction(number, pilot: "ann"),
+      correction(number, pilot: "bob"),
+      correction(number, time: at(9, 30), pilot: "bob"),
+    ]
+    for action in actions {
+      // By now, a landing that was dated ahead could have happened.
+      by_person = Entry { ..entry("new", action), received: at(24, 0) }
+      by_script = Entry { ..by_person, sender: Sender { ..by_person.sender, is_attended: false } }
+      var corrected = copy logbook
+      _ = corrected.add(by_person)
+      if matches(corrected).all(found => before.has(found)) {
+        expect logbook.review(by_script) == :fresh
+      } else {
+        expect logbook.review(by_script) is :refused(_)
+      }
+    }
+  }
+}
+
+table Slot | hour: Int | minute: Int {
+  eight    | 8         | 0
+  nine     | 9         | 0
+  ten      | 10        | 0
+  ten_past | 10        | 3
+  ahead    | 23        | 30
+}
+
+type Pilot = ann | bob
+type Number = Int where 1 <= it <= 5
+
+type Step =
+  | up(Slot, Pilot?)
+  | down(Slot, Pilot?)
+  | other_glider(Slot)
+  | join(Number, Number)
+  | drop(Number)
+
+type Steps = List<Step> where it.size <= 8
+
+fn report(slot: Slot, pilot: Pilot?) -> Report {
+  Report { glider: "K8", at: at(slot.hour, slot.minute), pilot: pilot.map(one => "{one.name}") }
+}
+
+test "a script's correction is refused exactly when it would make a new match" (steps: Steps) {
+  var logbook = Book.new()
+  for i, step in steps {
+    next = entry("id-{i}", match step {
+      :up(slot, pilot) => :takeoff(report(slot, pilot))
+      :down(slot, pilot) => :landing(report(slot, pilot))
+      :other_glider(slot) => takeoff("K13", at(slot.hour, slot.minute))
+      :join(first, second) => pair(first, second)
+      :drop(number) => withdrawal(number)
+    })
+
+    if logbook.review(next) is :fresh { _ = logbook.add(next) }
+    check_corrections_by_script(logbook)
+  }
+}
+
+test "the same goes for the doubts that drawn steps seldom reach" {
+  one_flight = [takeoff("K8", at(8, 0)), landing("K8", at(9, 0))]
+  check_corrections_by_script(
+    book_of(
+      each(
+        // Moving a third entry out of the way closes a flight.
+        doubtful_day(),
+        one_flight + [landing("K8", at(10, 0))],
+        // Undoing a pairing leaves the flight to another landing, and as many flights are closed.
+        [takeoff("K8", at(8, 0)), landing("K8", at(9, 0)), landing("K8", at(22, 0)), pair(1, 3)],
+        // A person's pairing is half undone already.
+        one_flight + [pair(1, 2), correction(1, pilot: "ann")],
+        // A landing that was dated ahead is given the same time again.
+        [takeoff("K8", at(22, 0)), landing("K8", at(23, 30))],
+      )
+    )
+  )
+}

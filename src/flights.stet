@@ -53,6 +53,17 @@ pub spec fn name_each_other(one: Movement, other: Movement) -> Bool {
   one.paired_with == other.number and other.paired_with == one.number
 }
 
+// Whether each flight that's closed in `after` was closed by the same landing in `before`.
+pub spec fn has_no_new_match(before: Outcome, after: Outcome) -> Bool {
+  every flight in after.flights {
+    if flight.landing is some(landing) {
+      any was in before.flights {
+        was.takeoff.number == flight.takeoff.number and was.landing?.number == landing.number
+      }
+    }
+  }
+}
+
 // The rule for a match that needs no person, in terms of all of the glider's movements.
 pub spec fn is_beyond_doubt(all: [Movement], takeoff: Movement, landing: Movement) -> Bool {
   takeoff.kind is :takeoff

@@ -5,6 +5,7 @@ import error
 import server/wal
 import ./book { Book }
 import ./entries { Entry }
+import ./flights
 
 const log_name = "entries"
 
@@ -30,6 +31,11 @@ pub fn Journal.record(edit self, entry: Entry) -> Receipt {
   }
 
   claim if fails or result.is_repeat { @book.entries == old @book.entries }
+
+  // The harm: a script's correction never marks a glider as home.
+  claim if entry.request.action is :correct(_) and not entry.sender.is_attended {
+    flights.has_no_new_match((old @book).outcome(), @book.outcome())
+  }
 
   // Until the log is repaired, even what was replayed may not be on the disk.
   if not @log.repair() { fail error.other("the disk is full or failing") }

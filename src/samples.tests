@@ -11,8 +11,13 @@ pub fn takeoff(glider: Str, time: Moment) -> Action { :takeoff(Report { glider, 
 
 pub fn landing(glider: Str, time: Moment) -> Action { :landing(Report { glider, at: time }) }
 
-pub fn correction(number: Int, glider: Text? = none, time: Moment? = none) -> Action {
-  :correct(Correction { entry: number, reason: "mistyped", glider, at: time })
+pub fn correction(
+  number: Int,
+  glider: Text? = none,
+  time: Moment? = none,
+  pilot: Text? = none,
+) -> Action {
+  :correct(Correction { entry: number, reason: "mistyped", glider, at: time, pilot })
 }
 
 pub fn withdrawal(number: Int) -> Action {
