@@ -1,9 +1,7 @@
 # Notes
 
 ## Open questions
-- **How does the daemon know that a person made a decision?** It can only know the program. So the club marks the programs that a person operates as `attended`, and only those may settle a doubt or take a flight off a glider.
-- **Are the limits of a certain match right for this club?** The spec gives none. A flight of over 12 hours, a landing within 5 minutes of the glider's last one, and a landing dated over 2 minutes ahead all go to a person.
-- **Should the daemon keep out a hostile program of the same user?** It's taken to guard against mistakes, such as the forgotten script. A program that runs as the daemon's user can edit the logbook's files directly.
+None.
 
 ## Rules that must always hold
 1. Only a program that the daemon launched, or a descendant of one, gets an entry in, and the entry names that program. Anyone else is told why not.
@@ -12,8 +10,15 @@
 4. An entry appears once, however often it's sent.
 5. A glider is only marked as home by a landing that can't belong to another flight, or by a person.
 6. A flight with no landing, and a landing with no flight, stay on the sheet until somebody deals with them.
+7. A correction from a program that isn't attended never makes a new match between a takeoff and a landing.
+8. An entry that an earlier version acknowledged is still there, even if it would be refused today.
 
 ## Other rules
+- An attended program stands for a person. Only such a program may pair, withdraw, change a glider, or settle a doubt by a correction.
+- Any other program's correction is refused if, after it, any flight would be closed by a landing that doesn't close that flight now. Nothing is recorded, and the id stays free. Its other corrections go in, even one that reopens a flight, and a retry of a recorded one gets its number.
+- New takeoffs and landings count the same from any program, even a late one that fills a gap and so clears a doubt.
+- A flight of over 12 hours, a landing within 5 minutes of the glider's last one, and a landing dated over 2 minutes ahead all go to a person.
+- The daemon guards against mistakes, and not against a hostile program of its own user.
 - A caller's ancestry is checked when it connects, and a connection carries one request. One that's silent for 10 seconds is closed.
 - A caller in another user or network namespace, such as a sandboxed browser, is refused, because its process number can't be confirmed.
 - A program's leftover helpers are refused once it has ended, and so are those of an earlier daemon.

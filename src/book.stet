@@ -7,6 +7,7 @@ pub type Refusal =
   | no_such_movement(Int)
   | nothing_to_change
   | needs_a_person
+  | makes_a_match
   | impossible_pair(Mismatch)
 
 pub table Mismatch | reason: Str {
@@ -23,6 +24,7 @@ pub Refusal is Shown {
       :no_such_movement(number) => "entry {number} isn't a takeoff or a landing, or was withdrawn"
       :nothing_to_change => "a correction needs a glider, a time or a pilot"
       :needs_a_person => "only an attended program may pair, withdraw or change the glider"
+      :makes_a_match => "a person has to make this correction, since it would close a flight"
       :impossible_pair(mismatch) => mismatch.reason
     }
   }
@@ -73,9 +75,17 @@ pub fn Book.review(self, entry: Entry) -> Review {
     return :refused(:id_taken(position + 1))
   }
 
-  if objection(@movements, entry) is some(refusal) { :refused(refusal) } else { :fresh }
+  if objection(@movements, entry) is some(refusal) { return :refused(refusal) }
+  if entry.request.action is :correct(correction)
+      and not entry.sender.is_attended
+      and makes_a_match(@movements, correction, entry.received) {
+    return :refused(:makes_a_match)
+  }
+
+  :fresh
 }
 
+// Saved entries are held to these rules too, so a stricter one belongs in `review`.
 // A takeoff or a landing is never refused, however odd it looks. It goes on the sheet.
 fn objection(movements: Map<Int, Movement>, entry: Entry) -> Refusal? {
   if needs_a_person(entry.request.action) and not entry.sender.is_attended {
@@ -101,6 +111,47 @@ fn needs_a_person(action: Action) -> Bool {
     :takeoff(_) | :landing(_) => false
     :correct(correction) => correction.glider is not none
     :withdraw(_) | :pair(_) => true
+  }
+}
+
+// Whether a flight would be closed by a landing that doesn't close it now. That needn't be the
+// corrected entry's own flight, so this matches all of the glider's movements again.
+fn makes_a_match(movements: Map<Int, Movement>, correction: Correction, received: Moment) -> Bool {
+  require movements.has(correction.entry) and correction.glider is none
+  claim result or every any_glider: Glider {
+    flights.has_no_new_match(
+      match_glider(movements, any_glider),
+      match_glider(corrected(movements, correction, received), any_glider),
+    )
+  }
+
+  glider = movements[correction.entry].glider
+  after = corrected(movements, correction, received)
+  proof other_gliders_are_unchanged(movements.values(), after.values(), glider)
+  flights.gains_a_match(match_glider(movements, glider), match_glider(after, glider))
+}
+
+fn corrected(
+  take movements: Map<Int, Movement>,
+  correction: Correction,
+  received: Moment,
+) -> Map<Int, Movement> {
+  correct(edit movements[correction.entry], correction, received)
+  movements
+}
+
+proof fn other_gliders_are_unchanged(before: [Movement], after: [Movement], glider: Glider) {
+  require before.size == after.size
+  require every i in 0..before.size {
+    before[i] == after[i] or before[i].glider == after[i].glider == glider
+  }
+
+  claim every other: Glider {
+    other == glider
+      or identical(
+        before.filter(movement => movement.glider == other),
+        after.filter(movement => movement.glider == other),
+      )
   }
 }
 
@@ -132,10 +183,37 @@ pub fn Book.add(edit self, take entry: Entry) -> Int {
     }
   }
 
+  // Nor can its correction match a landing to a flight.
+  claim if (old entry).request.action is :correct(_) and not (old entry).sender.is_attended {
+    every glider: Glider {
+      flights.has_no_new_match(
+        match_glider(old @movements, glider),
+        match_glider(@movements, glider),
+      )
+    }
+  }
+
+  @append(entry)
+  @entries.size
+}
+
+// Puts back a saved entry, or returns false if no version of the daemon could have saved it.
+// Earlier ones let a script's correction make a match, and what they acknowledged has to stay.
+pub fn Book.restore(edit self, take entry: Entry) -> Bool {
+  claim result == ((old self).review(old entry) is :fresh | :refused(:makes_a_match))
+  claim @entries == if result { old @entries + [old entry] } else { old @entries }
+
+  if @positions.has(identity(entry)) or objection(@movements, entry) is not none { return false }
+  @append(entry)
+  true
+}
+
+fn Book.append(edit self, take entry: Entry) {
+  require not @positions.has(identity(entry)) and objection(@movements, entry) is none
+
   @positions[identity(entry)] = @entries.size
   apply(edit @movements, entry, @entries.size + 1)
   @entries.push(entry)
-  @entries.size
 }
 
 fn apply(edit movements: Map<Int, Movement>, entry: Entry, number: Int) {
@@ -174,8 +252,10 @@ fn correct(edit movement: Movement, correction: Correction, received: Moment) {
 }
 
 // One glider's flights, and its landings that wait for a person.
-pub fn Book.outcome_for(self, glider: Glider) -> Outcome {
-  flights.match_up(@movements.values().filter(movement => movement.glider == glider))
+pub fn Book.outcome_for(self, glider: Glider) -> Outcome { match_glider(@movements, glider) }
+
+fn match_glider(movements: Map<Int, Movement>, glider: Glider) -> Outcome {
+  flights.match_up(movements.values().filter(movement => movement.glider == glider))
 }
 
 // The same for every glider.
@@ -192,6 +272,15 @@ pub fn Book.outcome(self) -> Outcome {
     if flight.landing is some(landing) { landing.glider == flight.takeoff.glider }
   }
 
+  // The flights are those that each glider has by itself.
+  claim every flight in result.flights {
+    match_glider(@movements, flight.takeoff.glider).flights.has(flight)
+  }
+
+  claim every glider: Glider {
+    every flight in match_glider(@movements, glider).flights { result.flights.has(flight) }
+  }
+
   var all = Outcome {}
   by_glider = @movements.values().group_by(movement => movement.glider)
   prove every _, movement in @movements { by_glider[movement.glider].has(movement) }
@@ -200,6 +289,15 @@ pub fn Book.outcome(self) -> Outcome {
       if takeoff.kind is :takeoff and not _rest.has(takeoff.glider) {
         any flight in all.flights { flight.takeoff == takeoff }
       }
+    }
+
+    invariant every flight in all.flights {
+      match_glider(@movements, flight.takeoff.glider).flights.has(flight)
+    }
+
+    invariant every glider: Glider {
+      _rest.has(glider)
+        or every flight in match_glider(@movements, glider).flights { all.flights.has(flight) }
     }
 
     outcome = flights.match_up(movements)

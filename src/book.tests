@@ -169,7 +169,7 @@ fn check_corrections_by_script(logbook: Book) {
       if matches(corrected).all(found => before.has(found)) {
         expect logbook.review(by_script) == :fresh
       } else {
-        expect logbook.review(by_script) is :refused(_)
+        expect logbook.review(by_script) == :refused(:makes_a_match)
       }
     }
   }
@@ -232,4 +232,14 @@ test "the same goes for the doubts that drawn steps seldom reach" {
       )
     )
   )
+}
+
+test "a saved entry is restored unless it's a double, or no version would have taken it" {
+  var logbook = book_of(doubtful_day())
+  expect not logbook.restore(entry("id-0", takeoff("K8", at(10, 0))))
+  expect not logbook.restore(entry("a", correction(9, pilot: "Ann")))
+  expect not logbook.restore(entry("a", pair(2, 3), is_attended: false))
+
+  expect logbook.restore(entry("a", correction(1, time: at(12, 0)), is_attended: false))
+  expect matches(logbook) == [(2, 3)] and logbook.entries.size == 4
 }

@@ -228,3 +228,12 @@ fn doubt_about(timeline: [Movement], position: Size) -> Doubt? {
 fn names_differ(first: Label?, second: Label?) -> Bool {
   first is some(one) and second is some(other) and not one.equals_no_case_ascii(other)
 }
+
+pub fn gains_a_match(before: Outcome, after: Outcome) -> Bool {
+  claim result == not has_no_new_match(before, after)
+
+  known = Set.of(before.flights.map(flight => (flight.takeoff.number, flight.landing?.number)))
+  after.flights.any(flight => {
+    flight.landing is not none and not known.has((flight.takeoff.number, flight.landing?.number))
+  })
+}

@@ -57,10 +57,7 @@ pub fn read(folder: Path) -> Book {
   replayed
 }
 
-// Saved entries are reviewed again, so a stricter review needs an exception for the older ones.
 fn replay(edit replayed: Book, record: [u8]) -> Bool {
   entry = bytes.try_decode<Entry>(record) else return false
-  if replayed.review(entry) is not :fresh { return false }
-  _ = replayed.add(entry)
-  true
+  replayed.restore(entry)
 }

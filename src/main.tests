@@ -348,3 +348,18 @@ test "a script may reopen a flight, but can't close it again" {
     expect treasurer(later_landing).starts_with("0 entry 3 was already recorded")
   })
 }
+
+test "of two corrections at once that would together make a match, one is refused" {
+  with_daemon(() => {
+    _ = screen("takeoff LS8 2027-01-05T14:00 --id a --pilot Ann")
+    _ = screen("landing LS8 2027-01-05T13:00 --id b --pilot Bob")
+    changes = ["1 --id c --pilot Bob", "2 --id d --time 2027-01-05T15:00"]
+    replies = simulate(only: [], () => {
+      tasks.map_index(2, i => treasurer("correct {changes[i]} --reason billing"))
+    })
+
+    expect replies.count(reply => reply.starts_with("0 entry 3 recorded")) == 1
+    expect replies.count(reply => reply.starts_with(left_to_a_person)) == 1
+    expect rows_under("UNACCOUNTED").size == 1
+  })
+}
