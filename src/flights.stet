@@ -71,9 +71,18 @@ pub spec fn is_beyond_doubt(all: [Movement], takeoff: Movement, landing: Movemen
     and takeoff.number <= landing.number
     and 0s < landing.at - takeoff.at <= 12h
     and landing.at - landing.reported <= 2m
+    and could_be_one_pilot(takeoff.pilot, landing.pilot)
     and every other in all {
       other == takeoff or other == landing or is_unrelated(all, other, takeoff, landing)
     }
+}
+
+// A name that's left out fits any pilot, and capitals don't matter.
+spec fn could_be_one_pilot(first: Label?, second: Label?) -> Bool {
+  one = first else return true
+  other = second else return true
+  one.size == other.size
+    and every i in 0..one.size { one[i].lower_ascii() == other[i].lower_ascii() }
 }
 
 // Whether `other` can't be either end of this flight. It's too far away, or it has another movement
@@ -98,18 +107,53 @@ spec fn is_unrelated(
   }
 }
 
+// The whole rule. Once a person has paired a movement, the times no longer decide for it.
+pub spec fn ends_flight(all: [Movement], takeoff: Movement, landing: Movement) -> Bool {
+  if takeoff.paired_with is none and landing.paired_with is none {
+    is_beyond_doubt(all, takeoff, landing)
+  } else {
+    takeoff.kind is :takeoff and landing.kind is :landing and name_each_other(takeoff, landing)
+  }
+}
+
+pub spec fn has_distinct_numbers(all: [Movement]) -> Bool {
+  every i in 0..all.size {
+    every j in 0..all.size { i == j or all[i].number != all[j].number }
+  }
+}
+
 // Matches the takeoffs and landings of one glider, which may be in any order.
 pub fn match_up(movements: [Movement]) -> Outcome {
   // A flight is closed only by a person, or by a landing that's beyond doubt.
   claim every flight in result.flights {
     if flight.landing is some(landing) {
-      movements.has(landing)
-        and (name_each_other(flight.takeoff, landing)
-          or is_beyond_doubt(movements, flight.takeoff, landing))
+      movements.has(landing) and ends_flight(movements, flight.takeoff, landing)
     }
   }
 
-  claim every flight in result.flights { movements.has(flight.takeoff) }
+  // And such a landing does close it, so holding every landing won't do.
+  claim if has_distinct_numbers(movements) {
+    every flight in result.flights {
+      every landing in movements {
+        if ends_flight(movements, flight.takeoff, landing) { flight.landing == landing }
+      }
+    }
+  }
+
+  // Only a landing that ends no flight is held.
+  claim if has_distinct_numbers(movements) {
+    every held in result.held {
+      every takeoff in movements { not ends_flight(movements, takeoff, held.landing) }
+    }
+  }
+
+  claim every flight in result.flights {
+    movements.has(flight.takeoff) and flight.takeoff.kind is :takeoff
+  }
+
+  claim every held in result.held {
+    movements.has(held.landing) and held.landing.kind is :landing
+  }
 
   // No takeoff drops off the sheet.
   claim every takeoff in movements {
@@ -131,6 +175,15 @@ pub fn match_up(movements: [Movement]) -> Outcome {
     if flight.takeoff.paired_with is none
         and every other in movements { other.kind is :takeoff or other.at <= flight.takeoff.at } {
       flight.landing is none
+    }
+  }
+
+  // Nor does one landing ever bring two flights home.
+  claim every one in result.flights {
+    every other in result.flights {
+      if one.landing is not none and one.landing == other.landing {
+        one.takeoff.number == other.takeoff.number
+      }
     }
   }
 
