@@ -52,7 +52,9 @@ pub type Book {
   }
   claim every i in 0..@entries.size { @positions.get(identity(@entries[i])) == i }
   claim every key, i in @positions { i < @entries.size and identity(@entries[i]) == key }
-  claim every number, _ in @movements { number <= @entries.size }
+  claim every number, movement in @movements {
+    1 <= number <= @entries.size and movement.number == number
+  }
 
 pub fn Book.new() -> Book { Book {} }
 
@@ -258,6 +260,16 @@ fn match_glider(movements: Map<Int, Movement>, glider: Glider) -> Outcome {
   flights.match_up(movements.values().filter(movement => movement.glider == glider))
 }
 
+pub spec fn Book.movements_of(self, glider: Glider) -> [Movement] {
+  @movements.values().filter(movement => movement.glider == glider)
+}
+
+// Whether this landing ends that takeoff's flight, going by all that's known of the glider.
+pub spec fn Book.is_match(self, takeoff: Movement, landing: Movement) -> Bool {
+  takeoff.glider == landing.glider
+    and flights.ends_flight(@movements_of(takeoff.glider), takeoff, landing)
+}
+
 // The same for every glider.
 pub fn Book.outcome(self) -> Outcome {
   // Every takeoff that stands is a flight.
@@ -265,6 +277,36 @@ pub fn Book.outcome(self) -> Outcome {
     if takeoff.kind is :takeoff {
       any flight in result.flights { flight.takeoff == takeoff }
     }
+  }
+
+  // Every landing that stands is held or closes a flight, and it's only held if it ends none.
+  claim every _, landing in @movements {
+    if landing.kind is :landing {
+      (any held in result.held { held.landing == landing })
+        or any flight in result.flights { flight.landing?.number == landing.number }
+    }
+  }
+
+  claim every held in result.held {
+    every _, takeoff in @movements { not @is_match(takeoff, held.landing) }
+  }
+
+  // A flight is closed by the landing that ends it, and is open if there's none.
+  claim every flight in result.flights {
+    every _, landing in @movements {
+      (flight.landing == landing) == @is_match(flight.takeoff, landing)
+    }
+  }
+
+  // Nothing is made up.
+  claim every flight in result.flights {
+    flight.takeoff.kind is :takeoff
+      and @movements.get(flight.takeoff.number) == flight.takeoff
+      and if flight.landing is some(landing) { @movements.get(landing.number) == landing }
+  }
+
+  claim every held in result.held {
+    held.landing.kind is :landing and @movements.get(held.landing.number) == held.landing
   }
 
   // The harm: one glider's landing never marks another as home.
@@ -279,6 +321,12 @@ pub fn Book.outcome(self) -> Outcome {
 
   claim every glider: Glider {
     every flight in match_glider(@movements, glider).flights { result.flights.has(flight) }
+  }
+
+  // So are the held landings.
+  claim every held in result.held { match_glider(@movements, held.landing.glider).held.has(held) }
+  claim every glider: Glider {
+    every held in match_glider(@movements, glider).held { result.held.has(held) }
   }
 
   var all = Outcome {}
@@ -300,10 +348,49 @@ pub fn Book.outcome(self) -> Outcome {
         or every flight in match_glider(@movements, glider).flights { all.flights.has(flight) }
     }
 
+    invariant every held in all.held {
+      match_glider(@movements, held.landing.glider).held.has(held)
+    }
+
+    invariant every glider: Glider {
+      _rest.has(glider)
+        or every held in match_glider(@movements, glider).held { all.held.has(held) }
+    }
+
     outcome = flights.match_up(movements)
     all.flights.extend(outcome.flights)
     all.held.extend(outcome.held)
   }
 
+  prove every glider: Glider { flights.has_distinct_numbers(@movements_of(glider)) } by {
+    each_glider_has_its_own(self, glider)
+  }
+
+  prove every glider: Glider {
+    every movement in @movements_of(glider) {
+      movement.glider == glider and @movements.get(movement.number) == movement
+    }
+  } by {
+    each_glider_has_its_own(self, glider)
+  }
+
+  prove every _, movement in @movements { @movements_of(movement.glider).has(movement) }
+  prove every _, landing in @movements {
+    if landing.kind is :landing {
+      own = match_glider(@movements, landing.glider)
+      (any held in own.held { held.landing == landing })
+        or any flight in own.flights { flight.landing?.number == landing.number }
+    }
+  }
+
   all
+}
+
+proof fn each_glider_has_its_own(logbook: Book, glider: Glider) {
+  claim flights.has_distinct_numbers(logbook.movements_of(glider))
+  claim every movement in logbook.movements_of(glider) {
+    movement.glider == glider and logbook.movements.get(movement.number) == movement
+  }
+
+  prove flights.has_distinct_numbers(logbook.movements.values())
 }
