@@ -55,6 +55,45 @@ pub type Book {
   claim every number, movement in @movements {
     1 <= number <= @entries.size and movement.number == number
   }
+  // A takeoff or a landing stands until a person withdraws it.
+  claim every i in 0..@entries.size {
+    match @entries[i].request.action {
+      :takeoff(_) => @movements.get(i + 1)?.kind == Kind.takeoff or is_withdrawn(@entries, i + 1)
+      :landing(_) => @movements.get(i + 1)?.kind == Kind.landing or is_withdrawn(@entries, i + 1)
+      else => not @movements.has(i + 1)
+    }
+  }
+  // Only a person pairs, even in a logbook that has been replayed.
+  claim every number, movement in @movements {
+    if movement.paired_with is some(other) { is_paired(@entries, number, other) }
+  }
+  // The harm: however it's corrected, a pair that stands is one glider's, and lands after it
+  // starts.
+  claim every _, one in @movements {
+    every _, other in @movements {
+      if flights.name_each_other(one, other) {
+        one.glider == other.glider
+          and one.kind != other.kind
+          and (one.kind is :landing or one.at <= other.at)
+      }
+    }
+  }
+
+pub spec fn is_withdrawn(all: [Entry], number: Int) -> Bool {
+  any entry in all {
+    entry.sender.is_attended
+      and entry.request.action is :withdraw(withdrawal)
+      and withdrawal.entry == number
+  }
+}
+
+spec fn is_paired(all: [Entry], one: Int, other: Int) -> Bool {
+  any entry in all {
+    entry.sender.is_attended
+      and entry.request.action is :pair(Pairing { takeoff, landing })
+      and ((takeoff == one and landing == other) or (takeoff == other and landing == one))
+  }
+}
 
 pub fn Book.new() -> Book { Book {} }
 
@@ -70,6 +109,12 @@ pub fn Book.review(self, entry: Entry) -> Review {
     1 <= number <= @entries.size
       and @entries[number - 1].sender.program == entry.sender.program
       and @entries[number - 1].request == entry.request
+  }
+
+  // A takeoff or a landing with a new id is never refused.
+  claim if entry.request.action is :takeoff(_) | :landing(_)
+      and every earlier in @entries { identity(earlier) != identity(entry) } {
+    result is :fresh
   }
 
   if @positions.get(identity(entry)) is some(position) {
@@ -170,10 +215,56 @@ fn missing(movements: Map<Int, Movement>, number: Int) -> Refusal? {
   if movements.has(number) { none } else { :no_such_movement(number) }
 }
 
+// Whether the entry with this number does what it says, and nothing else.
+pub spec fn has_effect(
+  entry: Entry,
+  number: Int,
+  before: Map<Int, Movement>,
+  after: Map<Int, Movement>,
+) -> Bool {
+  match entry.request.action {
+    :takeoff(report) | :landing(report) => after.get(number) is some(now)
+      and (now.kind is :takeoff) == (entry.request.action is :takeoff(_))
+      and (now.glider, now.at, now.pilot) == (report.glider, report.at, report.pilot)
+      and (now.program, now.reported) == (entry.sender.program, entry.received)
+      and now.paired_with is none
+      and differs_only_at(before, after, number, number)
+    :correct(correction) => before.get(correction.entry) is some(was)
+      and after.get(correction.entry) == Movement {
+        ..was,
+        glider: correction.glider else was.glider,
+        at: correction.at else was.at,
+        pilot: correction.pilot else was.pilot,
+        reported: if correction.at is none { was.reported } else { entry.received },
+        paired_with: none,
+      }
+      and differs_only_at(before, after, correction.entry, correction.entry)
+    :withdraw(withdrawal) => not after.has(withdrawal.entry)
+      and differs_only_at(before, after, withdrawal.entry, withdrawal.entry)
+    :pair(Pairing { takeoff, landing }) => before.get(takeoff) is some(start)
+      and before.get(landing) is some(end)
+      and after.get(takeoff) == Movement { ..start, paired_with: landing }
+      and after.get(landing) == Movement { ..end, paired_with: takeoff }
+      and differs_only_at(before, after, takeoff, landing)
+  }
+}
+
+spec fn differs_only_at(
+  before: Map<Int, Movement>,
+  after: Map<Int, Movement>,
+  one: Int,
+  other: Int,
+) -> Bool {
+  every number: Int {
+    number == one or number == other or after.get(number) == before.get(number)
+  }
+}
+
 // Returns the entry's number.
 pub fn Book.add(edit self, take entry: Entry) -> Int {
   require @review(entry) is :fresh
   claim @entries == old @entries + [old entry] and result == @entries.size
+  claim has_effect(old entry, result, old @movements, @movements)
 
   // The harm: a script can't make a takeoff vanish, move it to another glider or pair it.
   claim if not (old entry).sender.is_attended {
