@@ -30,7 +30,19 @@ pub fn Journal.record(edit self, entry: Entry) -> Receipt {
       and @book.entries[result.number - 1].sender.program == entry.sender.program
   }
 
-  claim if fails or result.is_repeat { @book.entries == old @book.entries }
+  // A restart gives back this very book, and so the same matches. The book changes only when the
+  // log accepts a record, and then just as it will when that record is replayed.
+  claim wal.BlockingLog.append.calls.size <= 1
+  claim if fails or result.is_repeat {
+    identical(@book, old @book) and not wal.BlockingLog.append returned _
+  }
+
+  claim if succeeds and not result.is_repeat {
+    after_replay(old @book, bytes.encode(entry)) is some(replayed) and identical(replayed, @book)
+  }
+
+  // Not even a retry is acknowledged while the log is unsure of what's on the disk.
+  claim if succeeds { wal.BlockingLog.repair returned true }
 
   // The harm: a script's correction never marks a glider as home.
   claim if entry.request.action is :correct(_) and not entry.sender.is_attended {
@@ -60,4 +72,9 @@ pub fn read(folder: Path) -> Book {
 fn replay(edit replayed: Book, record: [u8]) -> Bool {
   entry = bytes.try_decode<Entry>(record) else return false
   replayed.restore(entry)
+}
+
+// For claims, which can't call a function that edits its argument.
+fn after_replay(take logbook: Book, record: [u8]) -> Book? {
+  if replay(edit logbook, record) { logbook } else { none }
 }

@@ -8,6 +8,7 @@ import sockets
 import system
 import time { Date }
 import zone
+import server/wal
 import ./book
 import ./client
 import ./daemon
@@ -15,6 +16,14 @@ import ./entries { Action, Correction, Glider, Label, Pairing, Report, Request, 
 import ./journal
 import ./programs { Approved }
 import ./sheet
+
+// The journal's claims are about these functions, so nothing may go round them.
+claim never uses wal.BlockingLog.append except [journal.Journal.record]
+claim never uses book.Book.add except [journal.Journal.record]
+claim never uses book.Book.restore except [journal.replay]
+
+// A checkpoint would replace the entries that the log has.
+claim never uses wal.BlockingLog.checkpoint_if_due
 
 // A glider club's flight log.
 data Options {
