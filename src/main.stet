@@ -113,6 +113,13 @@ fn read_book(folder: Path) -> book.Book {
 }
 
 fn print_sheet(folder: Path, date: Date?) {
+  // It prints the whole sheet, of the logbook in this folder.
+  claim before sheet.render(logbook, _) {
+    last journal.read(folder) returned saved and identical(saved, logbook)
+  }
+
+  claim every sheet.render(_, _) returned page { io.printed() == "{page.text.trim_end()}\n" }
+
   local = local_zone()
   day = sheet.Day { date: date else local.to_local(Clock.now()).date, local }
   page = sheet.render(read_book(folder), day)
@@ -185,6 +192,17 @@ fn run(folder: Path, command: Command) {
 }
 
 fn main() -> u8 {
+  // It exits with 4 exactly when it has printed a sheet with an open flight or a held landing.
+  claim (succeeds and result == 4)
+    == any sheet.render(logbook, _) returned _ { sheet.has_loose_ends(logbook.outcome()) }
+
+  // The harm: `sheet` never exits with 0 because it couldn't look.
+  claim if succeeds and result == 0 {
+    after cli.read<Options> returned options {
+      options.command is not :sheet(_) or sheet.render returned _
+    }
+  }
+
   options = cli.read<Options>("logbook") catch e { return cli.report(e) }
   folder = options.dir?.path()
     else settings.path("LOGBOOK_DIR")

@@ -275,6 +275,31 @@ fn rows_under(heading: Str) -> List<Text> {
   section.lines()[2..].map(row => row.words().list().join(" "))
 }
 
+test "a held landing needs attention, even when every flight has landed" {
+  with_daemon(() => {
+    _ = screen("takeoff K8 2027-01-05T09:00 --id a")
+    _ = screen("landing K8 2027-01-05T09:30 --id b")
+    expect run_command("sheet 2027-01-05").exit_code == 0
+
+    _ = screen("landing K13 2027-01-05T10:00 --id c")
+    expect run_command("sheet 2027-01-05").exit_code == 4
+    expect rows_under("LANDINGS") == ["3 K13 - 10:00 screen no open flight comes before it"]
+  })
+}
+
+// A sheet that panicked on one entry would hide every missing glider, on every day from then on.
+test "the earliest and the latest time that can be sent don't stop the sheet" {
+  time = each("0000-01-01T00:00:00+23:59", "9999-12-31T23:59:59.999999999-23:59")
+  with_daemon(() => {
+    line = takeoff_line.replace("2027-03-01T08:00:00Z", time)
+    expect exchange([line, "\n"]).contains(`"state":"open"`)
+    expect exchange([line.replace("t1", "l1").replace("takeoff", "landing"), "\n"])
+      .contains(`"state":"held"`)
+    expect run_command("sheet 2027-01-05").exit_code == 4
+    expect rows_under("UNACCOUNTED").size == 1 and rows_under("LANDINGS").size == 1
+  })
+}
+
 test "a script may correct one flight while another is in doubt" {
   with_daemon(() => {
     _ = screen("takeoff K8 2027-01-05T09:00 --id a")

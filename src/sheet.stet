@@ -18,8 +18,48 @@ fn Day.show(self, moment: Moment) -> Text {
   @local.format(if @has(moment) { "%H:%M" } else { "%Y-%m-%d %H:%M" }, moment)
 }
 
+pub spec fn has_loose_ends(outcome: flights.Outcome) -> Bool {
+  outcome.held.size > 0 or any flight in outcome.flights { flight.landing is none }
+}
+
+// Whether the text has a table with this title, and a row of it has this movement's number and
+// glider.
+spec fn lists(text: Str, title: Str, movement: Movement) -> Bool {
+  any unicode.format_table(rows, _) returned table {
+    text.contains("\n{title}\n{table}") and any row in rows {
+      row.size > 1 and row[0] == "{movement.number}" and row[1] == movement.glider
+    }
+  }
+}
+
 // Open flights and held landings are listed whatever their date, so midnight can't hide one.
 pub fn render(logbook: Book, day: Day) -> Sheet {
+  claim every flight in logbook.outcome().flights {
+    if flight.landing is none { lists(result.text, "UNACCOUNTED FOR", flight.takeoff) }
+  }
+
+  claim every held in logbook.outcome().held {
+    lists(result.text, "LANDINGS FOR A PERSON TO CHECK", held.landing)
+  }
+
+  claim result.needs_attention == has_loose_ends(logbook.outcome())
+
+  // What needs attention comes first, with no all-clear above it.
+  claim if result.needs_attention {
+    result.text.starts_with("Flight sheet for {day.date}\n\nUNACCOUNTED FOR\n")
+      or result.text.starts_with("Flight sheet for {day.date}\n\nLANDINGS FOR A PERSON TO CHECK\n")
+  }
+
+  // The harm: unless the sheet asks for attention, every takeoff that was ever acknowledged has a
+  // landing that ends it, or a person has withdrawn it.
+  claim every i, entry in logbook.entries {
+    if entry.request.action is :takeoff(_) and not result.needs_attention {
+      book.is_withdrawn(logbook.entries, i + 1)
+        or (logbook.movements.get(i + 1) is some(takeoff)
+          and any _, landing in logbook.movements { logbook.is_match(takeoff, landing) })
+    }
+  }
+
   outcome = logbook.outcome()
   all = outcome.flights.sorted_by(flight => (flight.takeoff.at, flight.takeoff.number))
   open = all.filter(flight => flight.landing is none)

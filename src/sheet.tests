@@ -86,3 +86,9 @@ test "a pilot's name can't erase a line of the sheet" {
   sheet = sheet_of([:takeoff(Report { glider: "K8", at: at(10, 0), pilot: "\u{1b}[2K\r" })])
   expect not sheet.text.contains("\u{1b}") and not sheet.text.contains("\r")
 }
+
+test "a change of glider is listed with the glider that was first logged" {
+  sheet = sheet_of([takeoff("K8", at(10, 0)), correction(1, glider: "K13", pilot: "Ann")])
+  expect sheet.text.contains("1       K13     Ann    10:00    screen\n")
+  expect sheet.text.contains("corrected takeoff 1 (K8 at 10:00) to K13, pilot Ann: mistyped\n")
+}
