@@ -30,17 +30,37 @@ pub table Refusal | reason: Str {
 // `launched` is the ancestor that the daemon started, which may be the caller itself.
 pub data Lineage { caller: Int, launched: Int }
 
+// What can be asked about one caller.
+pub port Kernel {
+  // The caller's number. This fails unless the caller still has that number.
+  caller() -> Int fails Refusal
+  stat(process: Int) within forever -> found(Stat) | refused(Refusal)
+}
+
 // `launched` has the daemon's children that it hasn't reaped, whose numbers can't be reused.
-// `confirm_caller` returns the caller's number, and fails unless the caller still has that number.
-pub fn trace_caller(
-  daemon: Int,
-  launched: [Int],
-  confirm_caller: fn() -> Int fails Refusal,
-  read_stat: fn(Int) -> Stat fails Refusal,
-) -> Lineage fails Refusal {
-  caller = confirm_caller()
+pub fn trace_caller(daemon: Int, launched: [Int]) -> Lineage fails Refusal {
+  // The caller is confirmed before the first read, and again after the last.
+  claim before Kernel.stat(_) { Kernel.caller.calls.size == 1 }
+  claim if succeeds {
+    Kernel.caller.calls.size == 2
+      and every Kernel.caller() returned number { number == result.caller }
+  }
+
+  // The reads go up the chain and come down it again, with the same answers.
+  claim if succeeds {
+    reads = Kernel.stat.calls
+    is_up_and_down(reads, result.caller, result.launched, daemon) and launched.has(result.launched)
+  }
+
+  caller = Kernel.caller()
   var first = List<Stat>(), seen = Set<Int>(), process = caller
   while process != daemon {
+    invariant Kernel.stat.calls.size == first.size
+    invariant process == (first.last()?.parent else caller)
+    invariant every i in 0..first.size {
+      is_read(Kernel.stat.calls[i], if i == 0 { caller } else { first[i - 1].parent }, first[i])
+    }
+
     if process == 0 { fail Refusal.stranger }  // That's the parent of the first process.
     if not seen.add(process) { fail Refusal.changed }
     stat = read_stat(process)
@@ -49,10 +69,60 @@ pub fn trace_caller(
   }
 
   var second = List<Stat>()
-  for stat in reverse first { second.push(read_stat(stat.process)) }
+  for left, stat in reverse first {
+    invariant second.size == first.size - left
+      and Kernel.stat.calls.size == first.size + second.size
+    invariant every i in 0..first.size {
+      is_read(Kernel.stat.calls[i], if i == 0 { caller } else { first[i - 1].parent }, first[i])
+    }
+
+    invariant every i in 0..second.size {
+      is_read(Kernel.stat.calls[first.size + i], first[first.size - 1 - i].process, second[i])
+    }
+
+    second.push(read_stat(stat.process))
+  }
+
   second.reverse()
-  if confirm_caller() != caller { fail Refusal.changed }
-  judge(daemon, launched, caller, first, second)
+  if Kernel.caller() != caller { fail Refusal.changed }
+  lineage = judge(daemon, launched, caller, first, second)
+  prove every i in 0..first.size { is_read(Kernel.stat.calls[i], first[i].process, first[i]) }
+  prove every i in 0..first.size {
+    is_read(Kernel.stat.calls[2 * first.size - 1 - i], first[i].process, first[i])
+  }
+
+  lineage
+}
+
+fn read_stat(process: Int) -> Stat {
+  match Kernel.stat(process) {
+    :found(stat) => stat
+    :refused(refusal) => fail refusal
+    :timed_out | :canceled | :malformed => fail Refusal.unreadable
+  }
+}
+
+spec fn is_read(call: CallOf<Kernel.stat>, process: Int, stat: Stat) -> Bool {
+  call.args.process == process and call.result is some(:found(answer)) and answer == stat
+}
+
+spec fn names_parent(call: CallOf<Kernel.stat>, parent: Int) -> Bool {
+  call.result is some(:found(stat)) and stat.parent == parent
+}
+
+spec fn is_up_and_down(reads: [CallOf<Kernel.stat>], caller: Int, top: Int, daemon: Int) -> Bool {
+  height = reads.size / 2
+  height > 0
+    and reads.size == 2 * height
+    and reads[0].args.process == caller
+    and reads[height - 1].args.process == top
+    and every up in 0..height {
+      down = reads.size - 1 - up
+      parent = if up == height - 1 { daemon } else { reads[up + 1].args.process }
+      reads[down].args.process == reads[up].args.process
+        and names_parent(reads[up], parent)
+        and names_parent(reads[down], parent)
+    }
 }
 
 // Decides from two readings of a chain, each of which is listed from the caller upward.

@@ -32,11 +32,6 @@ shared type Table {
   questions: Int = 0,
 }
 
-port Kernel {
-  caller() -> Int fails Refusal
-  stat(process: Int) -> Stat fails Refusal
-}
-
 Table is Kernel {
   fn caller(edit self) -> Int fails Refusal {
     @advance()
@@ -44,10 +39,10 @@ Table is Kernel {
     @caller
   }
 
-  fn stat(edit self, process: Int) -> Stat fails Refusal {
+  fn stat(edit self, process: Int) -> Kernel.stat {
     @advance()
-    task = @tasks.get(process) else fail Refusal.changed
-    Stat { process, parent: task.parent, started: 0 }
+    task = @tasks.get(process) else return :refused(:changed)
+    :found(Stat { process, parent: task.parent, started: 0 })
   }
 }
 
@@ -92,7 +87,7 @@ fn club_computer() -> Map<Int, Task> {
 
 fn traced(caller: Int, events: List<(Int, Event)> = []) -> Int {
   with Kernel = Table { tasks: club_computer(), caller, events } {
-    trace_caller(daemon, launched, () => Kernel.caller(), process => Kernel.stat(process)).launched
+    trace_caller(daemon, launched).launched
   }
 }
 

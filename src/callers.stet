@@ -3,7 +3,7 @@ import io
 import net
 import sockets
 import unix
-import ./ancestry { Lineage, Refusal, Stat }
+import ./ancestry { Kernel, Lineage, Refusal }
 
 pub port Callers {
   // `launched` has the process numbers of the programs that are running.
@@ -18,41 +18,40 @@ type Linux {}
 
 Linux is Callers {
   fn identify(self, connection: net.Conn, launched: [Int]) -> Callers.identify {
-    lineage = ancestry.trace_caller(
-      Process.pid(),
-      launched,
-      () => confirm_peer(connection),
-      read_stat,
-    ) catch refusal {
-      return :refused(refusal)
+    with Kernel = Peer { connection } {
+      :family(ancestry.trace_caller(Process.pid(), launched) catch refusal {
+        return :refused(refusal)
+      })
     }
-
-    :family(lineage)
   }
 }
 
-// A socket remembers the number of the process that connected it, even after that process has
-// exited and another has the number. Only the socket's pidfd tells the two apart.
-fn confirm_peer(connection: net.Conn) -> Int {
-  claim if succeeds {
-    any Sockets.peer_namespaces(_) returned :same(evidence) {
-      evidence.confirmed_by_pidfd and evidence.process == result
+type Peer { connection: read net.Conn }
+
+Peer is Kernel {
+  // A socket remembers the number of the process that connected it, even after that process has
+  // exited and another has the number. Only the socket's pidfd tells the two apart.
+  fn caller(self) -> Int fails Refusal {
+    claim if succeeds {
+      any Sockets.peer_namespaces(_) returned :same(evidence) {
+        evidence.confirmed_by_pidfd and evidence.process == result
+      }
+    }
+
+    match Sockets.peer_namespaces(@connection) {
+      :same(evidence) if evidence.confirmed_by_pidfd => evidence.process
+      :different => fail Refusal.sandboxed
+      :failed(:closed) => fail Refusal.changed
+      :failed(_) => fail Refusal.unreadable
+      :same(_) | :unsupported => fail Refusal.unconfirmed
     }
   }
 
-  match Sockets.peer_namespaces(connection) {
-    :same(evidence) if evidence.confirmed_by_pidfd => evidence.process
-    :different => fail Refusal.sandboxed
-    :failed(:closed) => fail Refusal.changed
-    :failed(_) => fail Refusal.unreadable
-    :same(_) | :unsupported => fail Refusal.unconfirmed
-  }
-}
+  fn stat(self, process: Int) -> Kernel.stat {
+    line = io.read("/proc/{process}/stat") catch e {
+      return :refused(if e.reason is :missing { :changed } else { :unreadable })
+    }
 
-fn read_stat(process: Int) -> Stat {
-  line = io.read("/proc/{process}/stat") catch e {
-    fail if e.reason is :missing { Refusal.changed } else { Refusal.unreadable }
+    :found(ancestry.parse_stat(line) else return :refused(:unreadable))
   }
-
-  ancestry.parse_stat(line) else fail Refusal.unreadable
 }
