@@ -15,6 +15,7 @@
 // So if both reads of a process name the same parent, that parent kept its number in between, and
 // the reads inside them were of the real parent. By induction the whole chain is real. This doesn't
 // depend on start times, which are too coarse to tell two processes apart.
+import ./processes { History }
 
 // What /proc says about a process. `started` is in clock ticks since the machine booted.
 pub data Stat { process: Int, parent: Int, started: Int }
@@ -50,6 +51,14 @@ pub fn trace_caller(daemon: Int, launched: [Int]) -> Lineage fails Refusal {
   claim if succeeds {
     reads = Kernel.stat.calls
     is_up_and_down(reads, result.caller, result.launched, daemon) and launched.has(result.launched)
+  }
+
+  // The harm: whatever exits and whichever numbers are recycled meanwhile, a caller that's let in
+  // really is of that program's family.
+  claim every history: History {
+    if succeeds and history.explains(result.caller, Kernel.stat.calls, launched) {
+      history.caller.family == result.launched
+    }
   }
 
   caller = Kernel.caller()
@@ -91,6 +100,14 @@ pub fn trace_caller(daemon: Int, launched: [Int]) -> Lineage fails Refusal {
     is_read(Kernel.stat.calls[2 * first.size - 1 - i], first[i].process, first[i])
   }
 
+  prove every history: History {
+    if history.explains(caller, Kernel.stat.calls, launched) {
+      history.caller.family == lineage.launched
+    }
+  } by {
+    processes.chain_is_real(history, Kernel.stat.calls, launched, lineage, daemon, first.size - 1)
+  }
+
   lineage
 }
 
@@ -106,11 +123,16 @@ spec fn is_read(call: CallOf<Kernel.stat>, process: Int, stat: Stat) -> Bool {
   call.args.process == process and call.result is some(:found(answer)) and answer == stat
 }
 
-spec fn names_parent(call: CallOf<Kernel.stat>, parent: Int) -> Bool {
+pub spec fn names_parent(call: CallOf<Kernel.stat>, parent: Int) -> Bool {
   call.result is some(:found(stat)) and stat.parent == parent
 }
 
-spec fn is_up_and_down(reads: [CallOf<Kernel.stat>], caller: Int, top: Int, daemon: Int) -> Bool {
+pub spec fn is_up_and_down(
+  reads: [CallOf<Kernel.stat>],
+  caller: Int,
+  top: Int,
+  daemon: Int,
+) -> Bool {
   height = reads.size / 2
   height > 0
     and reads.size == 2 * height
