@@ -18,6 +18,13 @@ type Linux {}
 
 Linux is Callers {
   fn identify(self, connection: net.Conn, launched: [Int]) -> Callers.identify {
+    claim before ancestry.trace_caller(daemon, children) {
+      Process.pid returned daemon and children == launched
+    }
+
+    claim before Sockets.peer_namespaces(asked) { identical(asked, connection) }
+    claim if result is :family(lineage) { ancestry.trace_caller returned lineage }
+
     with Kernel = Peer { connection } {
       :family(ancestry.trace_caller(Process.pid(), launched) catch refusal {
         return :refused(refusal)

@@ -30,6 +30,9 @@ type Daemon {
   calls: Map<Int, Call> = Map(),
   last_key: Int = 0,
 }
+  // A new connection can't inherit an earlier one's stamp, since it gets a key that's never been
+  // used.
+  claim every key, _ in @calls { key <= @last_key }
 
 // Serves until the task is canceled, and then stops the programs.
 pub fn run(folder: Path, approved: Approved) {
@@ -57,6 +60,25 @@ pub fn run(folder: Path, approved: Approved) {
 }
 
 fn Daemon.handle(edit self, take event: conns.Event<Int>) {
+  // An entry has the stamp that was given to the connection that it came on.
+  claim before desk.answer(_, sender, _) {
+    old event is :data(key, _) and (old @calls).get(key)?.sender == sender
+  }
+
+  // A stamp never changes, and only a new connection that has been identified gets one.
+  claim every key, call in @calls {
+    (old @calls).get(key)?.sender == call.sender
+      or (key > old @last_key
+        and old event is :accepted(connection, _)
+        and any Daemon.identify(_, asked) returned sender {
+          identical(asked, connection)
+            and sender == call.sender
+            and any conns.Conns<Int>.add(_, added, kept) returned _ {
+              added == key and identical(kept, connection)
+            }
+        })
+  }
+
   match take event {
     :accepted(connection, _) => @accept(connection)
     :data(key, bytes) => @receive(key, bytes)
@@ -82,6 +104,21 @@ fn Daemon.accept(edit self, take connection: net.Conn) {
 }
 
 fn Daemon.identify(self, connection: net.Conn) -> Sender {
+  // The stamp has the name and the standing of the program that the caller was traced to.
+  claim succeeds == Callers.identify returned :family(_)
+  claim if succeeds {
+    any Launcher.running returned running {
+      any Callers.identify(asked, launched) returned :family(lineage) {
+        identical(asked, connection)
+          and launched == running.keys()
+          and running.get(lineage.launched) is some(program)
+          and result.program == program.name
+          and result.is_attended == program.attended
+          and result.process == lineage.caller
+      }
+    }
+  }
+
   running = @launcher.running()
   lineage = match Callers.identify(connection, running.keys()) {
     :family(found) => found

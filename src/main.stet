@@ -12,12 +12,15 @@ import server/wal
 import ./book
 import ./client
 import ./daemon
+import ./desk
 import ./entries { Action, Correction, Glider, Label, Pairing, Report, Request, Sender, Withdrawal }
 import ./journal
 import ./programs { Approved }
 import ./sheet
 
-// The journal's claims are about these functions, so nothing may go round them.
+// An entry has one way in. Each of these functions has claims, and nothing may go round them.
+claim never uses desk.answer except [daemon.Daemon.handle]
+claim never uses journal.Journal.record except [desk.answer]
 claim never uses wal.BlockingLog.append except [journal.Journal.record]
 claim never uses book.Book.add except [journal.Journal.record]
 claim never uses book.Book.restore except [journal.replay]

@@ -69,6 +69,37 @@ test "an entry is stamped with the program that its caller descends from" {
   })
 }
 
+// Calls as the program at `position`, and takes its time over the request.
+fn slow_call(position: Int, delay: Duration) -> Text {
+  main_host().run_function(() => {
+    _ = tasks.sleep(1s * position)
+    Callers.position = position
+    connection = net.connect_at("club/socket") catch e { panic("{e}") }
+    connection.add(takeoff_line.replace("t1", "from-{position}")) catch e { panic("{e}") }
+    _ = tasks.sleep(delay)
+    connection.add("\n") catch e { panic("{e}") }
+    (connection.next() catch e { panic("{e}") } else []).utf8_lossy()
+  })
+}
+
+test "two programs' calls that overlap keep their own stamps" {
+  delays = each([2s, 2s], [4s, 2s])
+  with_daemon(() => {
+    replies = simulate(only: [], () => tasks.map_index(2, i => slow_call(i, delays[i])))
+    expect replies[0].contains(`"program":"screen"`)
+    expect replies[1].contains(`"program":"treasurer"`)
+
+    listed = run_command("entries").stdout.lines()
+    expect listed.size == 2
+    expect listed.any(
+      line => line.contains(`"screen","is_attended":true`) and line.contains("from-0")
+    )
+    expect listed.any(
+      line => line.contains(`"treasurer","is_attended":false`) and line.contains("from-1")
+    )
+  })
+}
+
 test "a stranger is told why it's refused" {
   with_daemon(() => {
     Callers.position = none

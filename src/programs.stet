@@ -48,6 +48,15 @@ pub fn Launcher.new(approved: Approved, folder: Str) -> Launcher {
 // The programs that are running, by process number. Ask again for each caller: a number is only
 // safe from reuse until `wait` reaps its process, which is before `tend` hears of that.
 pub fn Launcher.running(self) -> Map<Int, Program> {
+  // Each number is what the program's own child has just now. One that's reaped has 0.
+  claim every process, program in result {
+    process != 0 and any position, listed in @programs {
+      listed == program
+        and @processes.child(position) is some(child)
+        and Exec.pid(child) returned process
+    }
+  }
+
   var running = Map<Int, Program>()
   for position, program in @programs {
     child = @processes.child(position) else continue

@@ -41,6 +41,14 @@ test "a program's number stops counting as soon as it's reaped" {
   expect names(launcher) == []
 }
 
+test "a number stands for the program whose command it runs, after another has ended" {
+  var launcher = launcher_for(`{"name":"a","command":["brief"]},{"name":"b","command":["lasting"]}`)
+  launcher.tend()
+  number_of_b = launcher.running().keys()[1]
+  run_for(edit launcher, 1m)
+  expect launcher.running().map((number, program) => (number, program.name)) == [(number_of_b, "b")]
+}
+
 test "a program that's to keep running is started again, after a pause" {
   var launcher = launcher_for(`{"name":"b","command":["brief"],"keep_running":true}`)
   run_for(edit launcher, 15s)
