@@ -345,7 +345,18 @@ fn correct(edit movement: Movement, correction: Correction, received: Moment) {
 }
 
 // One glider's flights, and its landings that wait for a person.
-pub fn Book.outcome_for(self, glider: Glider) -> Outcome { match_glider(@movements, glider) }
+pub fn Book.outcome_for(self, glider: Glider) -> Outcome {
+  claim every flight in result.flights {
+    if flight.landing is some(landing) {
+      @movements.get(flight.takeoff.number) == flight.takeoff
+        and @movements.get(landing.number) == landing
+        and @is_match(flight.takeoff, landing)
+    }
+  }
+
+  proof each_glider_has_its_own(self, glider)
+  match_glider(@movements, glider)
+}
 
 fn match_glider(movements: Map<Int, Movement>, glider: Glider) -> Outcome {
   flights.match_up(movements.values().filter(movement => movement.glider == glider))

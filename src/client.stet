@@ -12,6 +12,10 @@ const retry_delay = 200ms
 
 // Tries until the daemon has recorded or refused the request, or until `patience` runs out.
 pub fn send(folder: Path, request: Request, patience: Duration) -> Reply {
+  // Every try is the same request, and only the daemon can say that it's recorded or refused.
+  claim before ask(_, sent) { sent == request }
+  claim result is :try_again(_) or ask returned result
+
   deadline = Clock.monotonic() + patience
   loop {
     reply = tasks.limit_waits(deadline - Clock.monotonic(), () => ask(folder, request)) catch e {

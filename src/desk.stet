@@ -1,6 +1,7 @@
 // Answers one request from a program whose ancestry has been confirmed.
 import error
 import json
+import server/wal
 import ./book { Book }
 import ./entries { Action, Entry, Request, Sender }
 import ./journal { Journal }
@@ -10,6 +11,18 @@ pub fn answer(edit logbook: Journal, sender: Sender, line: [u8]) -> Reply {
   // Nothing is acknowledged unless the journal has it.
   claim if result is :recorded(_) { Journal.record returned _ }
   claim before Journal.record(_, entry) { entry.sender == sender }
+
+  // And a sender is never told to give up on an entry that the log was asked to keep.
+  claim if result is :refused(_) { wal.BlockingLog.append never called }
+
+  // The reply has the journal's number, and only says "landed" if the sheet would agree.
+  claim if result is :recorded(recorded) {
+    any Journal.record(_, entry) returned receipt {
+      recorded.entry == receipt.number
+        and (recorded.state is not :landed
+          or has_landed(logbook.book, subject(entry.request.action, receipt.number)))
+    }
+  }
 
   request = json.decode_strict<Request>(line) catch e {
     return :refused(Why { reason: "the request can't be read: {e}" })
@@ -42,7 +55,16 @@ fn subject(action: Action, own_number: Int) -> Int {
   }
 }
 
+// Whether the takeoff or the landing with this number is one end of a closed flight.
+spec fn has_landed(logbook: Book, number: Int) -> Bool {
+  logbook.movements.get(number) is some(own) and any _, other in logbook.movements {
+    logbook.is_match(own, other) or logbook.is_match(other, own)
+  }
+}
+
 fn describe(logbook: Book, number: Int) -> (State, Text) {
+  claim if result.0 is :landed { has_landed(logbook, number) }
+
   movement = logbook.movements.get(number) else return (:withdrawn, "entry {number} is withdrawn")
   glider = movement.glider
   outcome = logbook.outcome_for(glider)

@@ -96,6 +96,8 @@ fn serve(folder: Path, programs_file: Path) {
 }
 
 fn send(folder: Path, id: Label, action: Action) {
+  claim succeeds == client.send returned :recorded(_)
+
   match client.send(folder, Request { id, action }, patience) {
     :recorded(recorded) => {
       verb = if recorded.is_repeat { "was already recorded" } else { "recorded" }
