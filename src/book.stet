@@ -354,7 +354,6 @@ pub fn Book.outcome_for(self, glider: Glider) -> Outcome {
     }
   }
 
-  proof each_glider_has_its_own(self, glider)
   match_glider(@movements, glider)
 }
 
@@ -493,6 +492,15 @@ proof fn each_glider_has_its_own(logbook: Book, glider: Glider) {
   claim every movement in logbook.movements_of(glider) {
     movement.glider == glider and logbook.movements.get(movement.number) == movement
   }
+}
 
-  prove flights.has_distinct_numbers(logbook.movements.values())
+pub proof fn no_glider_gains_a_match(before: Book, after: Book) {
+  claim if every glider: Glider {
+    flights.has_no_new_match(
+      match_glider(before.movements, glider),
+      match_glider(after.movements, glider),
+    )
+  } {
+    flights.has_no_new_match(before.outcome(), after.outcome())
+  }
 }

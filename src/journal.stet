@@ -47,6 +47,9 @@ pub fn Journal.record(edit self, entry: Entry) -> Receipt {
   // The harm: a script's correction never marks a glider as home.
   claim if entry.request.action is :correct(_) and not entry.sender.is_attended {
     flights.has_no_new_match((old @book).outcome(), @book.outcome())
+  } by {
+    // This step makes the proof quick and steady.
+    book.no_glider_gains_a_match(old @book, @book)
   }
 
   // Until the log is repaired, even what was replayed may not be on the disk.

@@ -76,9 +76,12 @@ pub proof fn chain_is_real(
 
   if step > 0 {
     chain_is_real(history, reads, launched, lineage, daemon, step - 1)
+
+    // The child's second read reaches the same child. The parent that it names is no younger, and
+    // still alive, so it's the process that had that number on the way up.
     again = history.sightings[reads.size - step]
     prove again.process == history.sightings[step - 1].process
-    prove again.parent == history.sightings[step].process
+      and again.parent == history.sightings[step].process
   }
 }
 
