@@ -48,7 +48,7 @@ pub type Book {
 }
   // An entry appears once.
   claim every i in 0..@entries.size {
-    every j in 0..i { identity(@entries[i]) != identity(@entries[j]) }
+    every j in 0..i { not has_same_id(@entries[i], @entries[j]) }
   }
   claim every i in 0..@entries.size { @positions.get(identity(@entries[i])) == i }
   claim every key, i in @positions { i < @entries.size and identity(@entries[i]) == key }
@@ -78,6 +78,10 @@ pub type Book {
       }
     }
   }
+
+spec fn has_same_id(one: Entry, other: Entry) -> Bool {
+  one.sender.program == other.sender.program and one.request.id == other.request.id
+}
 
 pub spec fn is_withdrawn(all: [Entry], number: Int) -> Bool {
   any entry in all {
@@ -113,7 +117,7 @@ pub fn Book.review(self, entry: Entry) -> Review {
 
   // A takeoff or a landing with a new id is never refused.
   claim if entry.request.action is :takeoff(_) | :landing(_)
-      and every earlier in @entries { identity(earlier) != identity(entry) } {
+      and every earlier in @entries { not has_same_id(earlier, entry) } {
     result is :fresh
   }
 
@@ -290,9 +294,33 @@ pub fn Book.add(edit self, take entry: Entry) -> Int {
   @entries.size
 }
 
+// What some version of the daemon may have acknowledged. This can grow, but must never shrink.
+spec fn Book.could_have_taken(self, entry: Entry) -> Bool {
+  is_person = entry.sender.is_attended
+  (every earlier in @entries { not has_same_id(earlier, entry) }) and match entry.request.action {
+    :takeoff(_) | :landing(_) => true
+    :correct(change) => @movements.has(change.entry)
+      and if change.glider is none {
+        change.at is not none or change.pilot is not none
+      } else {
+        is_person
+      }
+    :withdraw(withdrawal) => is_person and @movements.has(withdrawal.entry)
+    :pair(pairing) => is_person
+      and @movements.get(pairing.takeoff) is some(takeoff)
+      and @movements.get(pairing.landing) is some(landing)
+      and takeoff.kind is :takeoff
+      and landing.kind is :landing
+      and takeoff.glider == landing.glider
+      and takeoff.at <= landing.at
+      and landing.at - entry.received <= 2m
+  }
+}
+
 // Puts back a saved entry, or returns false if no version of the daemon could have saved it.
 // Earlier ones let a script's correction make a match, and what they acknowledged has to stay.
 pub fn Book.restore(edit self, take entry: Entry) -> Bool {
+  claim result == (old self).could_have_taken(old entry)
   claim result == ((old self).review(old entry) is :fresh | :refused(:makes_a_match))
   claim @entries == if result { old @entries + [old entry] } else { old @entries }
 
