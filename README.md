@@ -51,18 +51,34 @@ A landing closes a flight by itself only if it comes straight after that glider'
 An attended program stands for a person. A correction from any other program is refused if, after it, any flight would be closed by a landing that doesn't close that flight now. Its other corrections go in, even one that reopens a flight. A new takeoff or landing counts from any program, even a late one that fills a gap and so clears a doubt.
 
 ## What's proved
-- No two entries have the same program and id, and a retry gets the first one's number.
-- A new entry is acknowledged only after the write-ahead log has accepted it. Keeping it from then on is the job of that library.
-- Among one glider's takeoffs and landings, a flight is closed only by a pairing, or by a landing whose time leaves no doubt, as described above. Every takeoff is a flight, and every landing closes one or is held.
-- One glider's landing never closes another's flight.
+**Who gets in**
+- A caller that's let in descends from the launched program that it's traced to, whatever exits and whichever numbers are recycled during the trace. That assumes what src/processes.stet says of Linux, and that a child keeps its number until the daemon reaps it.
+- The socket's pidfd confirms the caller, its ancestry is read upward and then downward, and the pidfd confirms it again. The two readings are accepted exactly when they agree, and form an unbroken chain to a launched child of the daemon.
+- An entry is stamped with that program's name, and with whether it's attended. A connection keeps its own stamp, and one that wasn't identified gets nothing in.
+
+**What's kept**
+- No two entries have the same program and id, and a retry gets the first one's number. The book never refuses a takeoff or a landing that has a new id.
+- A new entry is acknowledged only after the write-ahead log has accepted it, and a request that's refused adds nothing to it. Keeping an entry from then on is the job of that library.
+- The book changes only when the log accepts a record, and replaying that record makes the identical change. So the same records in the same order give the same book, with the same matches. That the log hands them all back is only tested.
+- Replay takes every entry that keeps the first version's rules, even if it would be refused today.
+- The client repeats the same request, and succeeds only if the reply is `recorded`.
+
+**Which flights are closed**
+- A flight is closed exactly when a person has paired it, or when a landing leaves no doubt, as described above, and neither half is left over from a pairing. Every other landing is held. One landing never closes two flights, or another glider's.
+- A takeoff or a landing stands until a person withdraws it. A correction changes only what it names, and undoes that entry's pairing.
 - A program that isn't attended can't remove a takeoff or a landing, move it to another glider, or pair it.
 - A new correction from a program that isn't attended never makes a new match between a takeoff and a landing, for any glider.
-- Two readings of a caller's ancestry are accepted exactly when they agree, and form an unbroken chain to a launched child of the daemon. The caller's number is only used if the socket's pidfd confirms it.
+- A reply's `state` is `landed` only if the flight is closed.
+
+**The sheet**
+- Every open flight and every held landing has a row with its number and its glider, under its heading, on any day's sheet. Laying out those rows is the job of a library.
+- `sheet` prints all of that, and exits with 4 exactly when there's such a flight or landing. It exits with 0 only if every takeoff in the logbook has its landing or was withdrawn by a person. A run that's killed or loses its output has another code, and these claims don't cover it.
 
 ## What's only tested
-- Taking those readings in an order that a recycled number can't fool, and stamping the right program. A model kernel recycles numbers at every step, test/family.sh uses real processes, and slow/recycled.py has the real kernel recycle one.
-- That ordinary landings do close their flights, the check of pilots' names, and gathering each glider's entries for matching.
-- Surviving kills, power cuts and a full disk, in simulation, and real kills in test/crashes.py.
+- That the family does get in, reading and parsing /proc, and starting each program under its own name. A model kernel recycles numbers at every step, test/family.sh uses real processes, and slow/recycled.py has the real kernel recycle one.
+- Reading a request from its connection, which flight a reply is about, and the reasons that are given for a refusal or a held landing.
+- Surviving kills, power cuts and a full disk, in simulation, and real kills in test/crashes.py. A drawn test restarts the journal between entries, and compares the books.
 - That a script's other corrections go in. A drawn test compares each with what it does when a person sends it.
-- That an older logbook opens with every entry and the same sheet, even if a script's correction made a match in it. src/old_logbook holds one.
-- What a correction changes, the client, launching programs, and the sheet's text and sums.
+- That an older logbook's files open with every entry and the same sheet, even if a script's correction made a match in it. src/old_logbook holds one.
+- The command line and its times, and the rest of the sheet: its other columns, its flight times and sums, and that nothing is listed twice.
+- That nothing panics. Some indexes and sums are checked at run time, and a failed check ends the program.
