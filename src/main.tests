@@ -165,6 +165,39 @@ test "the client waits for a daemon that's restarting" {
   })
 }
 
+// A crash takes the launched program with it, so its client is a stranger to the next daemon.
+test "a client that's orphaned by a crash doesn't call its recorded entry refused" {
+  with_daemon(() => {
+    // Killing the whole host would kill the client too, so this daemon is a command.
+    main_host().kill()
+    crashing = start_command("serve programs.json")
+    wait(1s)
+
+    set_disk_fault(:slow(2s))
+    process = start_command("takeoff K8 2027-03-01T07:00 --id a")
+    wait(1s)
+    crashing.signal(:kill)
+    set_disk_fault(:ok)
+    Callers.position = none
+    main_host().start()
+
+    exit_code = process.wait_for_exit(10s)
+    expect times_listed("a") == 1
+    expect exit_code == 3
+  })
+}
+
+test "a client that never reached the old daemon is plainly refused by the new one" {
+  with_daemon(() => {
+    main_host().kill()
+    process = start_command("takeoff K8 2027-03-01T07:00 --id a")
+    wait(3s)
+    Callers.position = none
+    main_host().start()
+    expect process.wait_for_exit(10s) == 1 and times_listed("a") == 0
+  })
+}
+
 test "a full disk gets no acknowledgment, and the entry goes in once there's room" {
   with_daemon(() => {
     set_disk_fault(:full)
