@@ -16,6 +16,10 @@ pub fn send(folder: Path, request: Request, patience: Duration) -> Reply {
   claim before ask(_, sent) { sent == request }
   claim result is :try_again(_) or ask returned result
 
+  // The harm: "refused" means that none of these tries is in the book. The daemon only vouches for
+  // the one that it answers, so no other may have been sent.
+  claim if result is :refused(_) { net.Conn.add.calls.size <= 1 }
+
   deadline = Clock.monotonic() + patience
   loop {
     reply = tasks.limit_waits(deadline - Clock.monotonic(), () => ask(folder, request)) catch e {

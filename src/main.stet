@@ -208,6 +208,11 @@ fn main() -> u8 {
     }
   }
 
+  // A sender only gets 1, which tells it to give up, for a refusal.
+  claim if succeeds and result == 1 {
+    every client.send(_, _, _) returned reply { reply is :refused(_) }
+  }
+
   options = cli.read<Options>("logbook") catch e { return cli.report(e) }
   folder = options.dir?.path()
     else settings.path("LOGBOOK_DIR")
