@@ -22,6 +22,7 @@ None.
 - A caller's ancestry is checked when it connects, and a connection carries one request. One that's silent for 10 seconds is closed.
 - A caller in another user or network namespace, such as a sandboxed browser, is refused, because its process number can't be confirmed.
 - A program's leftover helpers are refused once it has ended, and so are those of an earlier daemon.
+- If the client is refused after it has already sent the request once, it stops and exits with 3, since that earlier try may have been recorded.
 - Programs get no standard input and share the daemon's output. One that can't be started is logged, and the others still run. `keep_running` waits 5 seconds between starts.
 - Ids belong to a program's name, so renaming a program makes its retries new entries. The same id with other contents is refused.
 - A glider's name is 1 to 16 letters, digits or hyphens, in capitals. There's no fleet list, and G-CKAB isn't GCKAB. An id, a name or a reason is at most 200 bytes.

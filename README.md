@@ -36,7 +36,9 @@ Mark a program `"attended": true` if a person operates it, and `"keep_running": 
 
 `sheet` and `entries` read the files, so they work in any terminal of the daemon's user, even while the daemon is down.
 
-A TIME has its date, and is local unless it has an offset. Give each entry an id that its program has never used, and **retry with the same id and arguments.** The exit code is 0 if the entry is recorded (even as a held landing), 1 if it's refused or the command failed, 2 for a mistake in the command, and 3 if ten seconds of tries got no confirmation. `sheet` exits with 4 while a flight is open or a landing is held.
+A TIME has its date, and is local unless it has an offset. Give each entry an id that its program has never used, and **retry with the same id and arguments.** The exit code is 0 if the entry is recorded (even as a held landing), 1 if it's refused or the command failed, 2 for a mistake in the command, and 3 if it may or may not be recorded. The client tries for up to ten seconds. `sheet` exits with 4 while a flight is open or a landing is held.
+
+A refusal says nothing about an earlier run that got 3, or an earlier try that got no answer. After a crash, the old daemon's family is refused whatever it had saved. So look for the id in `entries` before you enter that flight under a new one.
 
 A program can also write a line of JSON to `$LOGBOOK_DIR/socket`, and read one back. The `status` is `recorded`, `refused` or `try_again`, and src/entries.stet has the other actions.
 
@@ -61,7 +63,7 @@ An attended program stands for a person. A correction from any other program is 
 - A new entry is acknowledged only after the write-ahead log has accepted it, and a request that's refused adds nothing to it. Keeping an entry from then on is the job of that library.
 - The book changes only when the log accepts a record, and replaying that record makes the identical change. So the same records in the same order give the same book, with the same matches. That the log hands them all back is only tested.
 - Replay takes every entry that keeps the first version's rules, even if it would be refused today.
-- The client repeats the same request, and succeeds only if the reply is `recorded`.
+- The client repeats the same request, and succeeds only if the reply is `recorded`. It reports a refusal only if it sent the request just once, and exits with 1 for no other reply.
 
 **Which flights are closed**
 - A flight is closed exactly when a person has paired it, or when a landing leaves no doubt, as described above, and neither half is left over from a pairing. Every other landing is held. One landing never closes two flights, or another glider's.

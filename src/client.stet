@@ -21,9 +21,21 @@ pub fn send(folder: Path, request: Request, patience: Duration) -> Reply {
   claim if result is :refused(_) { net.Conn.add.calls.size <= 1 }
 
   deadline = Clock.monotonic() + patience
+  var times_sent = 0
   loop {
-    reply = tasks.limit_waits(deadline - Clock.monotonic(), () => ask(folder, request)) catch e {
+    reply = tasks.limit_waits(deadline - Clock.monotonic(), () => {
+      connection = net.connect_at(protocol.socket_in(folder))
+      times_sent += 1
+      ask(connection, request)
+    }) catch e {
       :try_again(Why { reason: "no answer from the daemon: {e}" })
+    }
+
+    // A daemon that has restarted refuses the old one's family, whatever the old one saved.
+    if reply is :refused(why) and times_sent > 1 {
+      return :try_again(Why {
+        reason: "an earlier try may be in the logbook, but now {why.reason}",
+      })
     }
 
     if reply is not :try_again(_) or Clock.monotonic() + retry_delay >= deadline { return reply }
@@ -31,8 +43,7 @@ pub fn send(folder: Path, request: Request, patience: Duration) -> Reply {
   }
 }
 
-fn ask(folder: Path, request: Request) -> Reply {
-  connection = net.connect_at(protocol.socket_in(folder))
+fn ask(connection: net.Conn, request: Request) -> Reply {
   connection.add("{json.encode(request)}\n")
   var lines = streams.LineReader.new(protocol.max_line_bytes)
   if not connection.next_line(edit lines) { fail error.other("it hung up") }

@@ -184,6 +184,7 @@ test "a client that's orphaned by a crash doesn't call its recorded entry refuse
     exit_code = process.wait_for_exit(10s)
     expect times_listed("a") == 1
     expect exit_code == 3
+    expect process.stderr().contains("may be in the logbook, but now the caller wasn't started")
   })
 }
 

@@ -7,6 +7,7 @@ pub const max_line_bytes = 16 << 10
 pub fn socket_in(folder: Path) -> Path { "{folder}/socket" }
 
 // After `try_again`, or no reply at all, the entry may have been saved. Sending it again is safe.
+// `refused` only says that this try added nothing.
 pub type Reply = recorded(Recorded) | refused(Why) | try_again(Why)
 
 pub data Why { reason: Text }
