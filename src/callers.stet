@@ -45,6 +45,9 @@ Peer is Kernel {
       }
     }
 
+    // `unreadable` asks for a retry, so it's never the answer to a denial, which won't pass.
+    claim if fails Refusal.unreadable { Sockets.peer_namespaces never returned :failed(:denied) }
+
     match Sockets.peer_namespaces(@connection) {
       :same(evidence) if evidence.confirmed_by_pidfd => evidence.process
       :different => fail Refusal.sandboxed
@@ -55,6 +58,11 @@ Peer is Kernel {
   }
 
   fn stat(self, process: Int) -> Kernel.stat {
+    // The same goes for a /proc that's closed to other users.
+    claim if result is :refused(:unreadable) {
+      every io.read(_) failed e { e.reason is not :denied }
+    }
+
     line = io.read("/proc/{process}/stat") catch e {
       return :refused(if e.reason is :missing { :changed } else { :unreadable })
     }
