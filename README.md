@@ -56,6 +56,7 @@ An attended program stands for a person. A correction from any other program is 
 **Who gets in**
 - A caller that's let in descends from the launched program that it's traced to, whatever exits and whichever numbers are recycled during the trace. That assumes what src/processes.stet says of Linux, and that a child keeps its number until the daemon reaps it.
 - The socket's pidfd confirms the caller, its ancestry is read upward and then downward, and the pidfd confirms it again. The two readings are accepted exactly when they agree, and form an unbroken chain to a launched child of the daemon.
+- When Linux denies the daemon a look at a process, that's never taken for a fault that will pass. That the caller is then refused, and not asked to try again, is only tested.
 - An entry is stamped with that program's name, and with whether it's attended. A connection keeps its own stamp, and one that wasn't identified gets nothing in.
 
 **What's kept**

@@ -24,6 +24,7 @@ pub table Refusal | reason: Str {
   stranger        | "the caller wasn't started by this daemon, or was orphaned when its parent exited"
   changed         | "the caller or one of its ancestors exited before its ancestry was confirmed"
   unreadable      | "the caller's ancestry can't be read from /proc"
+  forbidden       | "the daemon isn't allowed to trace the caller's ancestry, as with another user's process"
   sandboxed       | "the caller is in another namespace, so its ancestry can't be confirmed"
   unconfirmed     | "the system can't confirm which process is calling (that needs Linux 6.5 or later)"
 }

@@ -52,6 +52,7 @@ Peer is Kernel {
       :same(evidence) if evidence.confirmed_by_pidfd => evidence.process
       :different => fail Refusal.sandboxed
       :failed(:closed) => fail Refusal.changed
+      :failed(:denied) => fail Refusal.forbidden
       :failed(_) => fail Refusal.unreadable
       :same(_) | :unsupported => fail Refusal.unconfirmed
     }
@@ -64,7 +65,11 @@ Peer is Kernel {
     }
 
     line = io.read("/proc/{process}/stat") catch e {
-      return :refused(if e.reason is :missing { :changed } else { :unreadable })
+      return :refused(match e.reason {
+        :missing => :changed
+        :denied => :forbidden
+        else => :unreadable
+      })
     }
 
     :found(ancestry.parse_stat(line) else return :refused(:unreadable))
