@@ -61,6 +61,7 @@ An attended program stands for a person. A correction from any other program is 
 
 **What's kept**
 - No two entries have the same program and id, and a retry gets the first one's number. The book never refuses a takeoff or a landing that has a new id.
+- An entry is the request that was read from the sender's line, with the time on the daemon's clock.
 - A new entry is acknowledged only after the write-ahead log has accepted it, and a request that's refused adds nothing to it. Keeping an entry from then on is the job of that library.
 - The book changes only when the log accepts a record, and replaying that record makes the identical change. So the same records in the same order give the same book, with the same matches. That the log hands them all back is only tested.
 - Replay takes every entry that keeps the first version's rules, even if it would be refused today.

@@ -12,7 +12,13 @@ pub fn answer(edit logbook: Journal, sender: Sender, line: [u8]) -> Reply {
   claim if result is :recorded(_) { Journal.record returned _ }
   claim before Journal.record(_, entry) { entry.sender == sender }
 
-  // And a sender is never told to give up on an entry that the log was asked to keep.
+  // An entry is what the line says, and has the time that it came in. That time is all that shows
+  // a landing to be dated ahead.
+  claim before Journal.record(_, entry) {
+    json.decode_strict<Request>(line) returned entry.request and Clock.now returned entry.received
+  }
+
+  // A sender is never told to give up on an entry that the log was asked to keep.
   claim if result is :refused(_) { wal.BlockingLog.append never called }
 
   // The reply has the journal's number, and only says "landed" if the sheet would agree.

@@ -352,6 +352,21 @@ test "a held landing needs attention, even when every flight has landed" {
   })
 }
 
+test "a landing that's dated ahead of the daemon's clock stays held, even once its time has come" {
+  with_daemon(() => {
+    // The scene begins just after 09:00.
+    _ = screen("takeoff K8 2027-03-01T08:00 --id a")
+    _ = screen("takeoff K13 2027-03-01T08:00 --id b")
+    expect screen("landing K8 2027-03-01T09:02 --id c").ends_with("K8's flight 1 has landed")
+
+    ahead = "landing K13 2027-03-01T09:03 --id d"
+    expect screen(ahead).ends_with("it was reported before it could have happened")
+    wait(5m)
+    expect screen(ahead).ends_with("it was reported before it could have happened")
+    expect run_command("sheet").exit_code == 4
+  })
+}
+
 // A sheet that panicked on one entry would hide every missing glider, on every day from then on.
 test "the earliest and the latest time that can be sent don't stop the sheet" {
   time = each("0000-01-01T00:00:00+23:59", "9999-12-31T23:59:59.999999999-23:59")
