@@ -199,6 +199,16 @@ test "a client that never reached the old daemon is plainly refused by the new o
   })
 }
 
+test "a client that's shut out after it has sent its entry doesn't call that entry refused" {
+  with_daemon(() => {
+    set_disk_fault(:full)
+    process = start_command("takeoff K8 2027-03-01T07:00 --id a")
+    wait(1s)
+    Net.connect.answer_next(:denied)
+    expect process.wait_for_exit(10s) == 3
+  })
+}
+
 test "a full disk gets no acknowledgment, and the entry goes in once there's room" {
   with_daemon(() => {
     set_disk_fault(:full)

@@ -1,10 +1,12 @@
 #!/usr/bin/env python3
-"""A stranger that the daemon may not look at, such as a job in root's crontab, is refused."""
+"""Another user's script is refused, whether it can't be looked at or can't reach the socket."""
 import ctypes
+import os
 import pathlib
-from harness import ask, daemon, entries, is_family, request, wait_for
+from harness import ask, daemon, entries, is_family, request, run, wait_for
 
-PR_SET_DUMPABLE, PR_CAPBSET_DROP, CAP_SYS_PTRACE = 4, 24, 19
+PR_SET_DUMPABLE, PR_CAPBSET_DROP = 4, 24
+CAP_DAC_OVERRIDE, CAP_SYS_PTRACE = 1, 19
 prctl = ctypes.CDLL(None).prctl
 done = pathlib.Path("done")
 
@@ -19,4 +21,11 @@ else:
         assert prctl(PR_SET_DUMPABLE, 0, 0, 0, 0) == 0
         reply = ask(request("b", "landing", "K8", 1_600_001_800))
         assert reply["status"] == "refused" and "isn't allowed" in reply["reason"], reply
+
+        # Any user but root is stopped sooner, by the permissions.
+        prctl(PR_CAPBSET_DROP, CAP_DAC_OVERRIDE, 0, 0, 0)
+        os.chmod("club/socket", 0)
+        result = run("landing", "K8", "2020-09-13T13:00Z", "--id", "c")
+        assert result.returncode == 1 and "isn't allowed" in result.stderr, result
+
         assert [entry["id"] for entry in entries()] == ["a"]
