@@ -20,6 +20,11 @@ pub fn send(folder: Path, request: Request, patience: Duration) -> Reply {
   // the one that it answers, so no other may have been sent.
   claim if result is :refused(_) { net.Conn.add.calls.size <= 1 }
 
+  // A denial won't pass, so a caller that's shut out before it has sent anything is refused.
+  claim if net.connect_at failed error.Error { cause: :denied, .. } and not ask called {
+    result is :refused(_)
+  }
+
   deadline = Clock.monotonic() + patience
   var times_sent = 0
   loop {
