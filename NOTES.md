@@ -21,7 +21,7 @@ None.
 - The daemon guards against mistakes, and not against a hostile program of its own user.
 - A caller's ancestry is checked when it connects, and a connection carries one request. One that's silent for 10 seconds is closed.
 - A caller in another user or network namespace, such as a sandboxed browser, is refused, because its process number can't be confirmed.
-- So is a caller that Linux doesn't let the daemon look at, such as another user's process, even if an approved program started it.
+- So is a caller that Linux doesn't let the daemon look at, such as another user's process, even if an approved program started it. One that may not even open the socket is refused by the client itself, so the daemon doesn't log it.
 - A program's leftover helpers are refused once it has ended, and so are those of an earlier daemon.
 - If the client is refused after it has already sent the request once, it stops and exits with 3, since that earlier try may have been recorded.
 - Programs get no standard input and share the daemon's output. One that can't be started is logged, and the others still run. `keep_running` waits 5 seconds between starts.

@@ -57,6 +57,7 @@ An attended program stands for a person. A correction from any other program is 
 - A caller that's let in descends from the launched program that it's traced to, whatever exits and whichever numbers are recycled during the trace. That assumes what src/processes.stet says of Linux, and that a child keeps its number until the daemon reaps it.
 - The socket's pidfd confirms the caller, its ancestry is read upward and then downward, and the pidfd confirms it again. The two readings are accepted exactly when they agree, and form an unbroken chain to a launched child of the daemon.
 - When Linux denies the daemon a look at a process, that's never taken for a fault that will pass. That the caller is then refused, and not asked to try again, is only tested.
+- A client that isn't allowed to open the socket, and has sent nothing yet, reports a refusal.
 - An entry is stamped with that program's name, and with whether it's attended. A connection keeps its own stamp, and one that wasn't identified gets nothing in.
 
 **What's kept**
@@ -65,7 +66,7 @@ An attended program stands for a person. A correction from any other program is 
 - A new entry is acknowledged only after the write-ahead log has accepted it, and a request that's refused adds nothing to it. Keeping an entry from then on is the job of that library.
 - The book changes only when the log accepts a record, and replaying that record makes the identical change. So the same records in the same order give the same book, with the same matches. That the log hands them all back is only tested.
 - Replay takes every entry that keeps the first version's rules, even if it would be refused today.
-- The client repeats the same request, and succeeds only if the reply is `recorded`. It reports a refusal only if it sent the request just once, and exits with 1 for no other reply.
+- The client repeats the same request, and succeeds only if the reply is `recorded`. It reports a refusal only if it sent the request at most once, and exits with 1 for no other reply.
 
 **Which flights are closed**
 - A flight is closed exactly when a person has paired it, or when a landing leaves no doubt, as described above, and neither half is left over from a pairing. Every other landing is held. One landing never closes two flights, or another glider's.

@@ -10,26 +10,35 @@ import ./protocol { Reply, Why }
 
 const retry_delay = 200ms
 
+const shut_out =
+  "the caller isn't allowed to open the logbook's socket, as with another user's process"
+
 // Tries until the daemon has recorded or refused the request, or until `patience` runs out.
 pub fn send(folder: Path, request: Request, patience: Duration) -> Reply {
-  // Every try is the same request, and only the daemon can say that it's recorded or refused.
+  // Every try is the same request. Only the daemon can say that it's recorded, or that it's refused
+  // once it has been sent.
   claim before ask(_, sent) { sent == request }
-  claim result is :try_again(_) or ask returned result
+  claim result is :try_again(_) or ask returned result or (result is :refused(_) and is_shut_out())
 
   // The harm: "refused" means that none of these tries is in the book. The daemon only vouches for
   // the one that it answers, so no other may have been sent.
   claim if result is :refused(_) { net.Conn.add.calls.size <= 1 }
 
   // A denial won't pass, so a caller that's shut out before it has sent anything is refused.
-  claim if net.connect_at failed error.Error { cause: :denied, .. } and not ask called {
-    result is :refused(_)
-  }
+  claim if is_shut_out() { result is :refused(_) }
 
+  socket = protocol.socket_in(folder)
   deadline = Clock.monotonic() + patience
   var times_sent = 0
   loop {
+    invariant times_sent == ask.calls.size and not is_shut_out()
+
+    was_sent_before = times_sent > 0
     reply = tasks.limit_waits(deadline - Clock.monotonic(), () => {
-      connection = net.connect_at(protocol.socket_in(folder))
+      connection = net.connect_at(socket) catch error.Error { cause: :denied, .. } {
+        return :refused(Why { reason: shut_out })
+      }
+
       times_sent += 1
       ask(connection, request)
     }) catch e {
@@ -37,7 +46,7 @@ pub fn send(folder: Path, request: Request, patience: Duration) -> Reply {
     }
 
     // A daemon that has restarted refuses the old one's family, whatever the old one saved.
-    if reply is :refused(why) and times_sent > 1 {
+    if reply is :refused(why) and was_sent_before {
       return :try_again(Why {
         reason: "an earlier try may be in the logbook, but now {why.reason}",
       })
@@ -46,6 +55,10 @@ pub fn send(folder: Path, request: Request, patience: Duration) -> Reply {
     if reply is not :try_again(_) or Clock.monotonic() + retry_delay >= deadline { return reply }
     if tasks.sleep(retry_delay) is not :woke { return reply }
   }
+}
+
+spec fn is_shut_out() -> Bool {
+  net.connect_at failed error.Error { cause: :denied, .. } and not ask called
 }
 
 fn ask(connection: net.Conn, request: Request) -> Reply {

@@ -206,6 +206,7 @@ test "a client that's shut out after it has sent its entry doesn't call that ent
     wait(1s)
     Net.connect.answer_next(:denied)
     expect process.wait_for_exit(10s) == 3
+    expect process.stderr().contains("may be in the logbook, but now the caller isn't allowed")
   })
 }
 
