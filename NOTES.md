@@ -1,7 +1,7 @@
 # Notes
 
 ## Open questions
-None.
+- Should a logbook that has lost its end be noticed? If a bad disk or an unfinished copy cuts off or zeroes the end of the file, it looks like a write that a crash cut short. The entries there are gone, and if one was a takeoff, `sheet` can say that every flight has landed, and exit with 0. A crash or a power cut alone doesn't do this. The alternative is to keep the count of acknowledged entries in a second file, at the cost of a second sync for each entry, and to print no sheet while the logbook has fewer.
 
 ## Rules that must always hold
 1. Only a program that the daemon launched, or a descendant of one, gets an entry in, and the entry names that program. Anyone else is told why not.
@@ -33,4 +33,4 @@ None.
 - A correction undoes its entry's pairing, and a new pairing replaces an old one. The half that's left behind is only matched again by a person, or after a correction.
 - A withdrawal can't be undone. Send the takeoff or the landing again, with a new id.
 - Open flights and held landings are on every day's sheet. Flight times belong to the local day of the takeoff, and each is rounded to the nearest minute before it's added up.
-- A damaged logbook stops the daemon from starting and the sheet from printing. Damage to the very last entry looks like a write that a crash cut short, so that entry is dropped, and the daemon logs it.
+- A damaged logbook stops the daemon from starting and the sheet from printing. But one whose end is missing is read as far as it goes. `sheet` doesn't warn of that. The next daemon logs it if part of an entry is left, and keeps that part in entries.torn.
