@@ -4,6 +4,8 @@ A flight log daemon for Linux 6.5 or later. It launches the club's approved prog
 
 It guards against mistakes, such as a forgotten script, and not against a hostile program of its own user, which could edit the logbook's files directly.
 
+It doesn't notice a logbook that has lost its end, to a bad disk or an unfinished copy, or an older copy of the whole folder. Either is read as far as it goes, so `sheet` can say that every flight has landed when a takeoff is among the lost entries. A crash or a power cut alone loses nothing that was acknowledged.
+
 ## Running it
 Build it with `stet release -o out/logbook`, and put out/ on the PATH. List the approved programs in programs.json. Here a shell line stands in for the launch point screen:
 
