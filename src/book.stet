@@ -1,6 +1,6 @@
 // The logbook in memory. Entries are numbered from 1, and are never changed or removed.
 import ./entries { Action, Correction, Entry, Glider, Pairing, Report }
-import ./flights { Kind, Movement, Outcome }
+import ./flights { Aerotow, Kind, Movement, Outcome }
 
 pub type Refusal =
   | id_taken(Int)
@@ -43,7 +43,7 @@ fn identity(entry: Entry) -> Identity {
 pub type Book {
   pub readonly entries: List<Entry> = [],
   positions: Map<Identity, Size> = Map(),
-  // The takeoffs and landings that haven't been withdrawn, by number and as corrected.
+  // The takeoffs, tows and landings that haven't been withdrawn, by number and as corrected.
   pub readonly movements: Map<Int, Movement> = Map(),
 }
   // An entry appears once.
@@ -55,10 +55,15 @@ pub type Book {
   claim every number, movement in @movements {
     1 <= number <= @entries.size and movement.number == number
   }
-  // A takeoff or a landing stands until a person withdraws it.
+  claim every number, movement in @movements {
+    (movement.tow is not none) == (@entries[number - 1].request.action is :tow(_))
+      and if movement.tow is some(tow) { tow.number == number }
+  }
+  // A takeoff, a tow or a landing stands until a person withdraws it.
   claim every i in 0..@entries.size {
     match @entries[i].request.action {
-      :takeoff(_) => @movements.get(i + 1)?.kind == Kind.takeoff or is_withdrawn(@entries, i + 1)
+      :takeoff(_) | :tow(_) =>
+        @movements.get(i + 1)?.kind == Kind.takeoff or is_withdrawn(@entries, i + 1)
       :landing(_) => @movements.get(i + 1)?.kind == Kind.landing or is_withdrawn(@entries, i + 1)
       else => not @movements.has(i + 1)
     }
@@ -115,8 +120,8 @@ pub fn Book.review(self, entry: Entry) -> Review {
       and @entries[number - 1].request == entry.request
   }
 
-  // A takeoff or a landing with a new id is never refused.
-  claim if entry.request.action is :takeoff(_) | :landing(_)
+  // A takeoff, a tow or a landing with a new id is never refused.
+  claim if entry.request.action is :takeoff(_) | :tow(_) | :landing(_)
       and every earlier in @entries { not has_same_id(earlier, entry) } {
     result is :fresh
   }
@@ -137,14 +142,14 @@ pub fn Book.review(self, entry: Entry) -> Review {
 }
 
 // Saved entries are held to these rules too, so a stricter one belongs in `review`.
-// A takeoff or a landing is never refused, however odd it looks. It goes on the sheet.
+// A takeoff, a tow or a landing is never refused, however odd it looks. It goes on the sheet.
 fn objection(movements: Map<Int, Movement>, entry: Entry) -> Refusal? {
   if needs_a_person(entry.request.action) and not entry.sender.is_attended {
     return :needs_a_person
   }
 
   match entry.request.action {
-    :takeoff(_) | :landing(_) => none
+    :takeoff(_) | :tow(_) | :landing(_) => none
     :correct(Correction { glider: none, at: none, pilot: none, .. }) => :nothing_to_change
     :correct(correction) => missing(movements, correction.entry)
     :withdraw(withdrawal) => missing(movements, withdrawal.entry)
@@ -159,7 +164,7 @@ fn objection(movements: Map<Int, Movement>, entry: Entry) -> Refusal? {
 // These can take a glider off the list of those that are missing, with no certain landing.
 fn needs_a_person(action: Action) -> Bool {
   match action {
-    :takeoff(_) | :landing(_) => false
+    :takeoff(_) | :tow(_) | :landing(_) => false
     :correct(correction) => correction.glider is not none
     :withdraw(_) | :pair(_) => true
   }
@@ -232,6 +237,16 @@ pub spec fn has_effect(
       and (now.glider, now.at, now.pilot) == (report.glider, report.at, report.pilot)
       and (now.program, now.reported) == (entry.sender.program, entry.received)
       and now.paired_with is none
+      and now.tow is none
+      and differs_only_at(before, after, number, number)
+    :tow(tow) => after.get(number) is some(now)
+      and now.kind is :takeoff
+      and (now.glider, now.at, now.pilot) == (tow.glider, tow.at, tow.pilot)
+      and (now.program, now.reported) == (entry.sender.program, entry.received)
+      and now.paired_with is none
+      and now.tow is some(kept)
+      and (kept.number, kept.program) == (number, entry.sender.program)
+      and (kept.tug, kept.height) == (tow.tug, tow.height)
       and differs_only_at(before, after, number, number)
     :correct(correction) => before.get(correction.entry) is some(was)
       and after.get(correction.entry) == Movement {
@@ -298,7 +313,7 @@ pub fn Book.add(edit self, take entry: Entry) -> Int {
 spec fn Book.could_have_taken(self, entry: Entry) -> Bool {
   is_person = entry.sender.is_attended
   (every earlier in @entries { not has_same_id(earlier, entry) }) and match entry.request.action {
-    :takeoff(_) | :landing(_) => true
+    :takeoff(_) | :tow(_) | :landing(_) => true
     :correct(change) => @movements.has(change.entry)
       and if change.glider is none {
         change.at is not none or change.pilot is not none
@@ -341,6 +356,10 @@ fn apply(edit movements: Map<Int, Movement>, entry: Entry, number: Int) {
   match entry.request.action {
     :takeoff(report) => movements[number] = movement_of(:takeoff, report, entry, number)
     :landing(report) => movements[number] = movement_of(:landing, report, entry, number)
+    :tow(tow) => movements[number] = Movement {
+      ..movement_of(:takeoff, tow.report(), entry, number),
+      tow: Aerotow { number, program: entry.sender.program, tug: tow.tug, height: tow.height },
+    }
     :correct(correction) => correct(edit movements[correction.entry], correction, entry.received)
     :withdraw(withdrawal) => _ = movements.swap_remove(withdrawal.entry)
     :pair(Pairing { takeoff, landing }) => {

@@ -1,5 +1,5 @@
 import ./entries { Sender }
-import ./samples { at, book_of, correction, entry, landing, pair, takeoff, withdrawal }
+import ./samples { at, book_of, correction, entry, landing, pair, takeoff, tow, withdrawal }
 
 fn open_flights(actions: [Action]) -> List<Int> {
   all = book_of(actions).outcome().flights
@@ -242,4 +242,15 @@ test "a saved entry is restored unless it's a double, or no version would have t
 
   expect logbook.restore(entry("a", correction(1, time: at(12, 0)), is_attended: false))
   expect matches(logbook) == [(2, 3)] and logbook.entries.size == 4
+}
+
+test "a tow by itself is matched, corrected and withdrawn as a takeoff is" {
+  day = [tow("K8", at(10, 0), pilot: "Ann"), landing("K8", at(10, 30))]
+  expect open_flights(day[..1]) == [1] and open_flights(day) == []
+  expect doubts(day + [correction(2, pilot: "Bob")]) == ["2:another_pilot"]
+  expect doubts(day + [takeoff("K8", at(9, 0))]) == ["2:two_takeoffs"]
+  expect doubts(day + [correction(1, glider: "K13")]) == ["2:no_takeoff"]
+  expect doubts(day + [withdrawal(1)]) == ["2:no_takeoff"]
+  expect book_of(day + [correction(1, time: at(10, 31))]).review(entry("a", pair(1, 2)))
+    == :refused(:impossible_pair(:backward))
 }

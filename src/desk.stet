@@ -51,10 +51,10 @@ pub fn answer(edit logbook: Journal, sender: Sender, line: [u8]) -> Reply {
   })
 }
 
-// The number of the takeoff or the landing that an entry is about.
+// The number of the takeoff, the tow or the landing that an entry is about.
 fn subject(action: Action, own_number: Int) -> Int {
   match action {
-    :takeoff(_) | :landing(_) => own_number
+    :takeoff(_) | :tow(_) | :landing(_) => own_number
     :correct(correction) => correction.entry
     :withdraw(withdrawal) => withdrawal.entry
     :pair(pairing) => pairing.landing

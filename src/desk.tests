@@ -43,6 +43,26 @@ test "a request that's malformed, or names its own program, is refused" {
   expect logbook.book.entries.is_empty()
 }
 
+const tow_line = `{"id":"t1","action":{"type":"tow","glider":"K8","at":"2027-03-01T08:00:00Z",`
+  + `"tug":"G-TUG","height":2000}}`
+
+test "a tow needs a tug's name, and a whole height from 0 to 20000" {
+  var logbook = Journal.open("club")
+  (from, to) = each(
+    ("2000", "20001"),
+    ("2000", "-1"),
+    ("2000", "2.5"),
+    (`,"height":2000`, ""),
+    ("G-TUG", "g-tug"),
+    (`"tug":"G-TUG",`, ""),
+  )
+
+  expect ask(edit logbook, tow_line.replace(from, to)).starts_with(`{"status":"refused"`)
+  expect ask(edit logbook, tow_line.replace("2000", each("0", "20000", `2000,"pilot":"Ann"`)))
+    == `{"status":"recorded","entry":1,"program":"tow","is_repeat":false,"state":"open",`
+      + `"message":"K8's flight 1 is open"}`
+}
+
 test "each reply says how things now stand" {
   var logbook = Journal.open("club")
   expect message_for(edit logbook, takeoff("K8", at(6, 0))) == "open: K8's flight 1 is open"

@@ -16,7 +16,15 @@ pub type Label = Text where 1 <= it.size <= 200, "has to be 1 to 200 bytes long"
 // landing that was retried an hour later could close the glider's next flight.
 pub data Report { glider: Glider, at: Moment, pilot: Label? = none }
 
-// Changes the takeoff or the landing that has the number `entry`.
+// In feet.
+pub type Height = Int where 0 <= it <= 20_000, "has to be a whole number from 0 to 20000"
+
+// An aerotow. `at` is when the glider left the ground, and a tug is named as a glider is.
+pub data Tow { glider: Glider, at: Moment, tug: Glider, height: Height, pilot: Label? = none }
+
+pub fn Tow.report(self) -> Report { Report { glider: @glider, at: @at, pilot: @pilot } }
+
+// Changes the takeoff, the tow or the landing that has the number `entry`.
 pub data Correction {
   entry: Int,
   reason: Label,
@@ -25,10 +33,10 @@ pub data Correction {
   pilot: Label? = none,
 }
 
-// Says that a takeoff or a landing didn't happen, or is in the book twice.
+// Says that a takeoff, a tow or a landing didn't happen, or is in the book twice.
 pub data Withdrawal { entry: Int, reason: Label }
 
-// A person's decision that a landing ends the flight that a takeoff began.
+// A person's decision that a landing ends the flight that a takeoff or a tow began.
 pub data Pairing { takeoff: Int, landing: Int }
 
 pub type Action =
@@ -37,6 +45,7 @@ pub type Action =
   | correct(Correction)
   | withdraw(Withdrawal)
   | pair(Pairing)
+  | tow(Tow)
 
 // The sender chooses `id`, and uses it again when it retries.
 pub data Request { id: Label, action: Action }

@@ -2,7 +2,7 @@
 //
 // Matches aren't saved. They're worked out from all that's known about a glider, so an entry that
 // arrives late and casts doubt on a match reopens that flight.
-import ./entries { Glider, Label }
+import ./entries { Glider, Height, Label }
 
 pub const longest_flight = 12h
 
@@ -14,7 +14,11 @@ pub const clock_tolerance = 2m
 
 pub type Kind = takeoff | landing
 
-// A takeoff or a landing. `number` and `program` are its entry's.
+// What a tow says that a takeoff doesn't. `number` and `program` are the tow's entry's.
+pub data Aerotow { number: Int, program: Label, tug: Glider, height: Height }
+
+// A takeoff or a landing. A tow is a takeoff that has a `tow`. `number` and `program` are its
+// entry's.
 pub data Movement {
   number: Int,
   program: Label,
@@ -25,6 +29,7 @@ pub data Movement {
   reported: Moment,
   // The movement that a person paired this one with. It counts only while each names the other.
   paired_with: Int? = none,
+  tow: Aerotow? = none,
 }
 
 pub table Doubt  | reason: Str {

@@ -13,7 +13,9 @@ import ./book
 import ./client
 import ./daemon
 import ./desk
-import ./entries { Action, Correction, Glider, Label, Pairing, Report, Request, Sender, Withdrawal }
+import ./entries {
+  Action, Correction, Glider, Height, Label, Pairing, Report, Request, Sender, Tow, Withdrawal,
+}
 import ./journal
 import ./programs { Approved }
 import ./sheet
@@ -37,15 +39,23 @@ data Options {
 type Command =
   | serve(programs: cli.File)  // launch the approved programs, and take their entries
   | takeoff(glider: Text, time: Text, ReportOptions)  // log a takeoff
+  | tow(glider: Text, time: Text, TowOptions)  // log an aerotow, at the time of its takeoff
   | landing(glider: Text, time: Text, ReportOptions)  // log a landing
-  | correct(entry: Int, CorrectOptions)  // change a takeoff or a landing
-  | withdraw(entry: Int, WithdrawOptions)  // strike out a takeoff or a landing
+  | correct(entry: Int, CorrectOptions)  // change a takeoff, a tow or a landing
+  | withdraw(entry: Int, WithdrawOptions)  // strike out a takeoff, a tow or a landing
   | pair(takeoff: Int, landing: Int, PairOptions)  // say which flight a landing ends
   | sheet(date: Date?)  // print the day's flights, and the gliders that are unaccounted for
   | entries  // print every entry and who sent it, as lines of JSON
 
 data ReportOptions {
   id: Label,  // a name for this entry, which is the same in every retry
+  pilot: Label?,
+}
+
+data TowOptions {
+  id: Label,  // a name for this entry, which is the same in every retry
+  tug: Text,
+  height: Height,  // in feet
   pilot: Label?,
 }
 
@@ -161,20 +171,30 @@ fn read_time(text: Str) -> Moment {
   client.read_time(text, local) catch e { fail Stop { exit: :bad_usage, message: e.reason } }
 }
 
-fn read_glider(text: Str) -> Glider {
+fn read_name(aircraft: Str, text: Str) -> Glider {
   Glider.of(text.upper_ascii()) else fail Stop {
     exit: :bad_usage,
-    message: "a glider's name is 1 to 16 letters, digits or hyphens",
+    message: "a {aircraft}'s name is 1 to 16 letters, digits or hyphens",
   }
 }
 
 fn read_report(glider: Str, time: Str, options: ReportOptions) -> Report {
-  Report { glider: read_glider(glider), at: read_time(time), pilot: options.pilot }
+  Report { glider: read_name("glider", glider), at: read_time(time), pilot: options.pilot }
+}
+
+fn read_tow(glider: Str, time: Str, options: TowOptions) -> Tow {
+  Tow {
+    glider: read_name("glider", glider),
+    at: read_time(time),
+    tug: read_name("tug", options.tug),
+    height: options.height,
+    pilot: options.pilot,
+  }
 }
 
 fn read_correction(entry: Int, options: CorrectOptions) -> Correction {
   var correction = Correction { entry, reason: options.reason, pilot: options.pilot }
-  if options.glider is some(glider) { correction.glider = read_glider(glider) }
+  if options.glider is some(glider) { correction.glider = read_name("glider", glider) }
   if options.time is some(time) { correction.at = read_time(time) }
   correction
 }
@@ -184,6 +204,7 @@ fn run(folder: Path, command: Command) {
     :serve(programs_file) => serve(folder, programs_file.path())
     :takeoff(glider, time, options) =>
       send(folder, options.id, :takeoff(read_report(glider, time, options)))
+    :tow(glider, time, options) => send(folder, options.id, :tow(read_tow(glider, time, options)))
     :landing(glider, time, options) =>
       send(folder, options.id, :landing(read_report(glider, time, options)))
     :correct(entry, options) => send(folder, options.id, :correct(read_correction(entry, options)))

@@ -24,12 +24,16 @@ with scenarios, Callers = FakeCallers {}
 const approved = `
   {"programs": [
     {"name": "screen", "command": ["screen"], "attended": true},
-    {"name": "treasurer", "command": ["accounts"]}
+    {"name": "treasurer", "command": ["accounts"]},
+    {"name": "form", "command": ["form"]}
   ]}
   `
 
 fn with_daemon(scene: fn()) {
-  for name in ["screen", "accounts"] { Exec.register(name, Script { steps: [:sleep(1000h)] }) }
+  for name in ["screen", "accounts", "form"] {
+    Exec.register(name, Script { steps: [:sleep(1000h)] })
+  }
+
   settings: [Str] = ["LOGBOOK_DIR=club", "TZ=UTC"]
   scenarios.run(
     main,
@@ -307,6 +311,11 @@ fn treasurer(arguments: Str) -> Text {
   said(arguments)
 }
 
+fn form(arguments: Str) -> Text {
+  Callers.position = 2
+  said(arguments)
+}
+
 // An earlier version wrote these files, and the zeros that it reserved have been cut off. In the
 // last entry, the treasurer makes a match by correcting a pilot.
 const old_logbook = embed "old_logbook/"
@@ -477,5 +486,40 @@ test "of two corrections at once that would together make a match, one is refuse
     expect replies.count(reply => reply.starts_with("0 entry 3 recorded")) == 1
     expect replies.count(reply => reply.starts_with(left_to_a_person)) == 1
     expect rows_under("UNACCOUNTED").size == 1
+  })
+}
+
+// The form's report of a tow of K8 on 5 January.
+fn tow_at(time: Str, id: Str) -> Text {
+  form("tow K8 2027-01-05T{time} --tug G-TUG --height 2000 --id {id}")
+}
+
+test "a tow with no takeoff is a flight of its own" {
+  with_daemon(() => {
+    expect tow_at("11:00", "a") == "0 entry 1 recorded: K8's flight 1 is open"
+    expect rows_under("UNACCOUNTED") == ["1 K8 - 11:00 form"]
+    expect run_command("sheet 2027-01-05").exit_code == 4
+
+    _ = screen("landing K8 2027-01-05T11:40 --id b")
+    expect rows_under("Flights") == ["1 K8 - 11:00 form 11:40 2 screen 0:40"]
+    expect run_command("sheet 2027-01-05").exit_code == 0
+  })
+}
+
+test "a tow's tug and height are checked before it's sent" {
+  with_daemon(() => {
+    command = "tow k8 2027-01-05T11:00 --id a"
+    for height in ["20001", "2.5", "-1", "high"] {
+      expect form("{command} --tug G-TUG --height {height}").starts_with("2 ")
+    }
+
+    expect form("{command} --tug G/TUG --height 0").starts_with("2 logbook: a tug's name")
+    expect form("{command} --tug G-TUG").starts_with("2 ")
+    expect form("{command} --tug g-tug --height 0 --pilot Ann").starts_with("0 entry 1 recorded")
+    expect form("{command} --tug G-TUG --height 1 --pilot Ann").starts_with("1 logbook: refused")
+    expect run_command("entries").stdout.ends_with(
+      `"action":{"type":"tow","glider":"K8","at":"2027-01-05T11:00:00.000Z",`
+        + "\"tug\":\"G-TUG\",\"height\":0,\"pilot\":\"Ann\"}}\n"
+    )
   })
 }

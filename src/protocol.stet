@@ -12,7 +12,7 @@ pub type Reply = recorded(Recorded) | refused(Why) | try_again(Why)
 
 pub data Why { reason: Text }
 
-// `state` and `message` are about the takeoff or the landing that the entry adds or changes.
+// `state` and `message` are about the takeoff, tow or landing that the entry adds or changes.
 pub data Recorded { entry: Int, program: Text, is_repeat: Bool, state: State, message: Text }
 
 pub type State = open | landed | held | withdrawn

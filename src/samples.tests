@@ -1,6 +1,6 @@
 // Entries for the other tests to use.
 import ./book { Book }
-import ./entries { Action, Correction, Entry, Pairing, Report, Request, Sender, Withdrawal }
+import ./entries { Action, Correction, Entry, Pairing, Report, Request, Sender, Tow, Withdrawal }
 
 // A time on 1 March 2027, in UTC.
 pub fn at(hour: Int, minute: Int) -> Moment {
@@ -8,6 +8,10 @@ pub fn at(hour: Int, minute: Int) -> Moment {
 }
 
 pub fn takeoff(glider: Str, time: Moment) -> Action { :takeoff(Report { glider, at: time }) }
+
+pub fn tow(glider: Str, time: Moment, pilot: Text? = none, tug: Str = "G-TUG") -> Action {
+  :tow(Tow { glider, at: time, tug, height: 2000, pilot })
+}
 
 pub fn landing(glider: Str, time: Moment) -> Action { :landing(Report { glider, at: time }) }
 

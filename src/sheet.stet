@@ -167,7 +167,7 @@ fn change_rows(all: [Entry], day: Day) -> List<List<Text>> {
   var rows = List<List<Text>>()
   for position, entry in all {
     (number, verb, details) = match entry.request.action {
-      :takeoff(_) | :landing(_) => continue
+      :takeoff(_) | :tow(_) | :landing(_) => continue
       :correct(correction) =>
         (correction.entry, "corrected", " to {new_values(correction, day)}: {correction.reason}")
       :withdraw(withdrawal) => (withdrawal.entry, "withdrew", ": {withdrawal.reason}")
@@ -176,8 +176,9 @@ fn change_rows(all: [Entry], day: Day) -> List<List<Text>> {
 
     (kind, report) = match all[number - 1].request.action {
       :takeoff(first) => ("takeoff", first)
+      :tow(first) => ("tow", first.report())
       :landing(first) => ("landing", first)
-      else => panic("the book only lets a takeoff or a landing be changed")
+      else => panic("the book only lets a takeoff, a tow or a landing be changed")
     }
 
     if day.has(entry.received) or day.has(report.at) {
