@@ -1,6 +1,7 @@
 // The logbook in memory. Entries are numbered from 1, and are never changed or removed.
 import ./entries { Action, Correction, Entry, Glider, Pairing, Report }
 import ./flights { Aerotow, Kind, Movement, Outcome }
+import ./joins
 
 pub type Refusal =
   | id_taken(Int)
@@ -405,7 +406,11 @@ pub fn Book.outcome_for(self, glider: Glider) -> Outcome {
 }
 
 fn match_glider(movements: Map<Int, Movement>, glider: Glider) -> Outcome {
-  flights.match_up(movements.values().filter(movement => movement.glider == glider))
+  flights.match_up(join_glider(movements, glider))
+}
+
+fn join_glider(movements: Map<Int, Movement>, glider: Glider) -> List<Movement> {
+  joins.fold_in(movements.values().filter(movement => movement.glider == glider))
 }
 
 pub spec fn Book.movements_of(self, glider: Glider) -> [Movement] {
@@ -505,7 +510,7 @@ pub fn Book.outcome(self) -> Outcome {
         or every held in match_glider(@movements, glider).held { all.held.has(held) }
     }
 
-    outcome = flights.match_up(movements)
+    outcome = flights.match_up(joins.fold_in(movements))
     all.flights.extend(outcome.flights)
     all.held.extend(outcome.held)
   }

@@ -254,3 +254,26 @@ test "a tow by itself is matched, corrected and withdrawn as a takeoff is" {
   expect book_of(day + [correction(1, time: at(10, 31))]).review(entry("a", pair(1, 2)))
     == :refused(:impossible_pair(:backward))
 }
+
+test "a tow only joins its own glider's takeoff, and lends it a pilot if it has none" {
+  expect open_flights([takeoff("K8", at(10, 0)), tow("K13", at(10, 0))]) == [1, 2]
+
+  day = [takeoff("K8", at(10, 0)), tow("K8", at(10, 1), pilot: "Ann"), landing("K8", at(11, 0))]
+  expect open_flights(day + [correction(3, pilot: "ann")]) == []
+  expect doubts(day + [correction(3, pilot: "Bob")]) == ["3:another_pilot"]
+}
+
+test "a joined tow plays no other part in matching" {
+  expect doubts([tow("K8", at(10, 1)), landing("K8", at(11, 0)), takeoff("K8", at(10, 0))])
+    == ["2:late_takeoff"]
+  expect doubts([takeoff("K8", at(10, 0)), tow("K8", at(10, 3)), landing("K8", at(22, 1))])
+    == ["3:too_long"]
+  expect doubts([takeoff("K8", at(10, 0)), tow("K8", at(9, 57)), landing("K8", at(22, 0))]) == []
+}
+
+test "a tow that a person has paired stays apart until it's corrected itself" {
+  day = [tow("K8", at(10, 0)), landing("K8", at(11, 0)), pair(1, 2), takeoff("K8", at(10, 0))]
+  expect open_flights(day) == [4]
+  expect open_flights(day + [withdrawal(2)]) == [1, 4]
+  expect open_flights(day + [withdrawal(2), correction(1, pilot: "Ann")]) == [4]
+}

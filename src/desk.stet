@@ -79,7 +79,7 @@ fn describe(logbook: Book, number: Int) -> (State, Text) {
   }
 
   flight = outcome.flights.first_where(flight => {
-    flight.takeoff.number == number or flight.landing?.number == number
+    flight.takeoff.stands_for(number) or flight.landing?.number == number
   }) else panic("a movement that isn't held is part of a flight")
 
   others = outcome.flights.count(other => other.landing is none and other != flight)

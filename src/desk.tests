@@ -1,5 +1,5 @@
 import system { FakeDisk, FakeLog }
-import ./samples { at, correction, landing, pair, takeoff, withdrawal }
+import ./samples { at, correction, landing, pair, takeoff, tow, withdrawal }
 
 with Fs, Disk, FileInfo, FileControl = FakeDisk.new(), Log = FakeLog.new()
 
@@ -87,6 +87,7 @@ type Number = Int where 1 <= it <= 6
 
 type Step =
   | up(Name, Hour)
+  | towed(Name, Hour)
   | down(Name, Hour)
   | retime(Number, Hour)
   | rename(Number, Name)
@@ -98,6 +99,7 @@ test "after any entries, each movement is in one place, and a replay agrees" (st
   for step in steps {
     _ = tell(edit logbook, match step {
       :up(name, hour) => takeoff(name.name.upper_ascii(), at(hour, 0))
+      :towed(name, hour) => tow(name.name.upper_ascii(), at(hour, 1))
       :down(name, hour) => landing(name.name.upper_ascii(), at(hour, 0))
       :retime(number, hour) => correction(number, time: at(hour, 0))
       :rename(number, name) => correction(number, glider: name.name.upper_ascii())
@@ -108,9 +110,20 @@ test "after any entries, each movement is in one place, and a replay agrees" (st
     outcome = logbook.book.outcome()
     shown = outcome.flights.map(flight => flight.takeoff.number)
       + outcome.flights.filter_map(flight => flight.landing?.number)
+      + outcome.flights.filter_map(flight => {
+        if flight.takeoff.tow?.number != flight.takeoff.number {
+          flight.takeoff.tow?.number
+        } else {
+          none
+        }
+      })
       + outcome.held.map(held => held.landing.number)
     expect shown.sorted() == logbook.book.movements.keys().sorted()
     expect outcome.flights.all(flight => (flight.landing?.at else at(99, 0)) >= flight.takeoff.at)
+    for flight in outcome.flights {
+      towed = logbook.book.movements[flight.takeoff.tow?.number else continue]
+      expect (flight.landing?.at else at(99, 0)) >= towed.at
+    }
   }
 
   expect journal.read("club").movements == logbook.book.movements

@@ -17,8 +17,8 @@ pub type Kind = takeoff | landing
 // What a tow says that a takeoff doesn't. `number` and `program` are the tow's entry's.
 pub data Aerotow { number: Int, program: Label, tug: Glider, height: Height }
 
-// A takeoff or a landing. A tow is a takeoff that has a `tow`. `number` and `program` are its
-// entry's.
+// A takeoff or a landing. `number` and `program` are its entry's. A tow is a takeoff that has a
+// `tow`, and so is a takeoff once `joins.fold_in` has given it one.
 pub data Movement {
   number: Int,
   program: Label,
@@ -30,6 +30,11 @@ pub data Movement {
   // The movement that a person paired this one with. It counts only while each names the other.
   paired_with: Int? = none,
   tow: Aerotow? = none,
+}
+
+// Whether this is the entry with that number, or has been joined by it.
+pub fn Movement.stands_for(self, number: Int) -> Bool {
+  @number == number or @tow?.number == number
 }
 
 pub table Doubt  | reason: Str {

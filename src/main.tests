@@ -523,3 +523,86 @@ test "a tow's tug and height are checked before it's sent" {
     )
   })
 }
+
+// The screen's report of a takeoff or a landing of K8 on 5 January.
+fn seen(kind: Str, time: Str, options: Str = "") -> Text {
+  screen("{kind} K8 2027-01-05T{time} --id {kind}-{time} {options}")
+}
+
+fn open_numbers() -> List<Text> { rows_under("UNACCOUNTED").map(row => copy row.cut(' ').0) }
+
+test "a tow and its takeoff are one flight, wherever the tow comes" {
+  (position, flight) = each(
+    (0, "2 K8 Ann 10:00 screen 10:45 3 screen 0:45"),
+    (1, "1 K8 Ann 10:00 screen 10:45 3 screen 0:45"),
+    (2, "1 K8 Ann 10:00 screen 10:45 2 screen 0:45"),
+  )
+
+  with_daemon(() => {
+    if position == 0 { _ = tow_at("10:01", "a") }
+    _ = seen("takeoff", "10:00", "--pilot Ann")
+    if position == 1 {
+      expect tow_at("10:01", "a") == "0 entry 2 recorded: K8's flight 1 is open"
+    }
+
+    _ = seen("landing", "10:45")
+    if position == 2 {
+      expect tow_at("10:01", "a").ends_with("K8's flight 1 has landed")
+    }
+
+    expect rows_under("Flights") == [flight]
+    expect run_command("sheet 2027-01-05").exit_code == 0
+
+    main_host().kill()
+    main_host().start()
+    expect tow_at("10:01", "a")
+      == "0 entry {position + 1} was already recorded: K8's flight {flight[..1]} has landed"
+    expect rows_under("Flights") == [flight]
+  })
+}
+
+test "a tow and its takeoff that are sent at once are one flight" {
+  with_daemon(() => {
+    sends = [
+      "takeoff K8 2027-01-05T10:00 --id a",
+      "tow K8 2027-01-05T10:01 --tug T --height 900 --id b",
+    ]
+    replies = simulate(only: [], () => tasks.map_index(4, i => said(sends[i % 2])))
+    expect replies.all(reply => reply.starts_with("0 entry "))
+    expect run_command("entries").stdout.lines().size == 2 and open_numbers().size == 1
+  })
+}
+
+test "the tow after a short flight isn't taken for that flight's" {
+  with_daemon(() => {
+    _ = seen("takeoff", "11:20")
+    _ = seen("landing", "11:22")
+    expect tow_at("11:23", "a") == "0 entry 3 recorded: K8's flight 3 is open"
+    expect open_numbers() == ["3"]
+
+    _ = seen("takeoff", "11:24")
+    expect tow_at("11:23", "a") == "0 entry 3 was already recorded: K8's flight 4 is open"
+    expect open_numbers() == ["4"]
+
+    _ = seen("landing", "12:00")
+    expect rows_under("Flights")
+      == ["1 K8 - 11:20 screen 11:22 2 screen 0:02", "4 K8 - 11:24 screen 12:00 5 screen 0:36"]
+  })
+}
+
+test "a second tow undoes a join, until it's withdrawn" {
+  with_daemon(() => {
+    _ = seen("takeoff", "10:00")
+    _ = tow_at("10:00", "a")
+    _ = seen("landing", "10:45")
+    _ = tow_at("10:01", "b")
+    expect open_numbers() == ["1", "2", "4"]
+    expect rows_under("LANDINGS").map(row => copy row[..4]) == ["3 K8"]
+
+    _ = screen("withdraw 4 --id c --reason twice")
+    expect rows_under("Flights") == ["1 K8 - 10:00 screen 10:45 3 screen 0:45"]
+
+    _ = screen("withdraw 1 --id d --reason twice")
+    expect rows_under("Flights") == ["2 K8 - 10:00 form 10:45 3 screen 0:45"]
+  })
+}

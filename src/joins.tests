@@ -1,0 +1,105 @@
+import ./flights { Aerotow, Kind }
+import ./samples { at }
+
+fn movement(kind: Kind, time: Moment, pilot: Text? = none) -> Movement {
+  Movement { number: 0, program: "screen", kind, glider: "K8", at: time, pilot, reported: time }
+}
+
+// These take a number of minutes past ten.
+fn up(minute: Int, pilot: Text? = none) -> Movement { movement(:takeoff, at(10, minute), pilot) }
+
+fn down(minute: Int) -> Movement { movement(:landing, at(10, minute)) }
+
+fn towed(minute: Int, pilot: Text? = none) -> Movement {
+  Movement {
+    ..up(minute, pilot),
+    program: "form",
+    tow: Aerotow { number: 0, program: "form", tug: "G-TUG", height: 2000 },
+  }
+}
+
+fn numbered(movements: [Movement]) -> List<Movement> {
+  List.filled_by(movements.size, i => Movement {
+    ..movements[i],
+    number: i + 1,
+    tow: movements[i].tow.map(tow => Aerotow { ..tow, number: i + 1 }),
+  })
+}
+
+// "1+2" is takeoff 1 joined by tow 2, and "3" is a movement that stands alone.
+fn summary(movements: [Movement]) -> Text {
+  fold_in(numbered(movements))
+    .map(one => {
+      if one.tow is some(tow) and tow.number != one.number {
+        "{one.number}+{tow.number}"
+      } else {
+        "{one.number}"
+      }
+    })
+    .join(" ")
+}
+
+test "a tow joins a takeoff that's at most 3 minutes away" {
+  expect summary([up(0), towed(each(-3, 0, 3))]) == "1+2"
+  expect summary([up(0), Movement { ..towed(0), at: at(10, 0) + each(-1, 1) * (3m + 1ms) }])
+    == "1 2"
+}
+
+test "a landing at either time, or between them, keeps them apart" {
+  expect summary([up(0), towed(2), down(each(0, 1, 2))]) == "1 2 3"
+  expect summary([up(2), towed(0), down(each(-1, 3))]) == "1+2 3"
+}
+
+test "different pilots keep them apart, but capitals don't" {
+  expect summary([up(0, "Ann"), towed(0, "Bob")]) == "1 2"
+  expect summary([up(0, "Ann"), towed(0, "ANN")]) == "1+2"
+  expect summary([up(0, "Åsa"), towed(0, "åsa")]) == "1+2"
+}
+
+test "only the tow's pairing keeps them apart" {
+  expect summary([up(0), Movement { ..towed(0), paired_with: 9 }]) == "1 2"
+  expect summary([Movement { ..up(0), paired_with: 9 }, towed(0)]) == "1+2"
+}
+
+test "nothing joins if it fits two" {
+  expect summary([up(0), towed(0), towed(1)]) == "1 2 3"
+  expect summary([up(0), up(1), towed(0)]) == "1 2 3"
+  expect summary([up(0), towed(3), up(6), towed(9)]) == "1 2 3 4"
+  expect summary([up(0, "Ann"), up(0, "Bob"), towed(0, "bob"), towed(0, "ann")]) == "1+4 2+3"
+}
+
+// The ticket's words, slowly.
+fn model_fits(all: [Movement], takeoff: Movement, tow: Movement) -> Bool {
+  if takeoff.kind is :landing or takeoff.tow is not none or tow.tow is none { return false }
+  (early, late) = (min(takeoff.at, tow.at), max(takeoff.at, tow.at))
+  pilots = [takeoff, tow].filter_map(one => one.pilot.map(name => unicode.lower(name)))
+  late - early <= 3m
+    and not all.any(other => other.kind is :landing and early <= other.at <= late)
+    and Set.of(pilots).size <= 1
+    and tow.paired_with is none
+}
+
+fn model_joins(all: [Movement], takeoff: Movement, tow: Movement) -> Bool {
+  model_fits(all, takeoff, tow)
+    and all.count(other => model_fits(all, takeoff, other)) == 1
+    and all.count(other => model_fits(all, other, tow)) == 1
+}
+
+test "every launch of up to four movements agrees with the model" {
+  set_time_limit(120s)
+
+  choices = [0, 3, 4].flat_map(minute => [up(minute), towed(minute), down(minute)])
+    + [up(1, "Ann"), towed(1, "ANN"), towed(1, "Bob"), Movement { ..towed(1), paired_with: 9 }]
+  size = each(1..=4)
+  for code in 0..choices.size.pow(size) {
+    all = numbered(List.filled_by(size, i => choices[code / choices.size.pow(i) % choices.size]))
+    var expected = all.filter(tow => not all.any(takeoff => model_joins(all, takeoff, tow)))
+    for edit takeoff in expected {
+      tow = all.first_where(other => model_joins(all, takeoff, other)) else continue
+      takeoff.tow = tow.tow
+      if takeoff.pilot is none { takeoff.pilot = tow.pilot }
+    }
+
+    expect fold_in(all) == expected
+  }
+}
