@@ -8,7 +8,9 @@ pub type Refusal =
   | no_such_movement(Int)
   | nothing_to_change
   | needs_a_person
+  | makes_a_join
   | makes_a_match
+  | joined_tow(flight: Int)
   | impossible_pair(Mismatch)
 
 pub table Mismatch | reason: Str {
@@ -25,6 +27,9 @@ pub Refusal is Shown {
       :no_such_movement(number) => "entry {number} isn't a takeoff or a landing, or was withdrawn"
       :nothing_to_change => "a correction needs a glider, a time or a pilot"
       :needs_a_person => "only an attended program may pair, withdraw or change the glider"
+      :makes_a_join =>
+        "a person has to make this correction, since it would join a tow to a takeoff"
+      :joined_tow(flight) => "that tow is part of flight {flight}, so pair that flight instead"
       :makes_a_match => "a person has to make this correction, since it would close a flight"
       :impossible_pair(mismatch) => mismatch.reason
     }
@@ -135,8 +140,13 @@ pub fn Book.review(self, entry: Entry) -> Review {
   if objection(@movements, entry) is some(refusal) { return :refused(refusal) }
   if entry.request.action is :correct(correction)
       and not entry.sender.is_attended
-      and makes_a_match(@movements, correction, entry.received) {
-    return :refused(:makes_a_match)
+      and settles_a_doubt(@movements, correction, entry.received) is some(refusal) {
+    return :refused(refusal)
+  }
+
+  if entry.request.action is :pair(pairing)
+      and joined_flight(@movements, pairing.takeoff) is some(flight) {
+    return :refused(:joined_tow(flight))
   }
 
   :fresh
@@ -171,11 +181,23 @@ fn needs_a_person(action: Action) -> Bool {
   }
 }
 
-// Whether a flight would be closed by a landing that doesn't close it now. That needn't be the
-// corrected entry's own flight, so this matches all of the glider's movements again.
-fn makes_a_match(movements: Map<Int, Movement>, correction: Correction, received: Moment) -> Bool {
+// Objects to a join or a match that isn't there now. That needn't be in the corrected entry's own
+// flight, so this goes over all of the glider's movements again.
+fn settles_a_doubt(
+  movements: Map<Int, Movement>,
+  correction: Correction,
+  received: Moment,
+) -> Refusal? {
   require movements.has(correction.entry) and correction.glider is none
-  claim result or every any_glider: Glider {
+  claim if result is some(refusal) { refusal is :makes_a_join | :makes_a_match }
+  claim result is not none or every any_glider: Glider {
+    joins.has_no_new_join(
+      join_glider(movements, any_glider),
+      join_glider(corrected(movements, correction, received), any_glider),
+    )
+  }
+
+  claim result is not none or every any_glider: Glider {
     flights.has_no_new_match(
       match_glider(movements, any_glider),
       match_glider(corrected(movements, correction, received), any_glider),
@@ -185,7 +207,20 @@ fn makes_a_match(movements: Map<Int, Movement>, correction: Correction, received
   glider = movements[correction.entry].glider
   after = corrected(movements, correction, received)
   proof other_gliders_are_unchanged(movements.values(), after.values(), glider)
-  flights.gains_a_match(match_glider(movements, glider), match_glider(after, glider))
+  was = join_glider(movements, glider)
+  now = join_glider(after, glider)
+  if joins.gains_a_join(was, now) { return :makes_a_join }
+  if flights.gains_a_match(flights.match_up(was), flights.match_up(now)) { return :makes_a_match }
+  none
+}
+
+// The flight that a tow has joined. It's none for any other entry.
+fn joined_flight(movements: Map<Int, Movement>, number: Int) -> Int? {
+  require movements.has(number)
+
+  if movements[number].tow is none { return none }
+  joined = join_glider(movements, movements[number].glider)
+  joined.first_where(takeoff => takeoff.number != number and takeoff.stands_for(number))?.number
 }
 
 fn corrected(
@@ -296,7 +331,14 @@ pub fn Book.add(edit self, take entry: Entry) -> Int {
     }
   }
 
-  // Nor can its correction match a landing to a flight.
+  // Nor can its correction join a tow to a takeoff.
+  claim if (old entry).request.action is :correct(_) and not (old entry).sender.is_attended {
+    every glider: Glider {
+      joins.has_no_new_join(join_glider(old @movements, glider), join_glider(@movements, glider))
+    }
+  }
+
+  // Or match a landing to a flight.
   claim if (old entry).request.action is :correct(_) and not (old entry).sender.is_attended {
     every glider: Glider {
       flights.has_no_new_match(
@@ -337,7 +379,9 @@ spec fn Book.could_have_taken(self, entry: Entry) -> Bool {
 // Earlier ones let a script's correction make a match, and what they acknowledged has to stay.
 pub fn Book.restore(edit self, take entry: Entry) -> Bool {
   claim result == (old self).could_have_taken(old entry)
-  claim result == ((old self).review(old entry) is :fresh | :refused(:makes_a_match))
+  claim result
+    == ((old self).review(old entry) is :fresh
+      | :refused(:makes_a_join | :makes_a_match | :joined_tow(_)))
   claim @entries == if result { old @entries + [old entry] } else { old @entries }
 
   if @positions.has(identity(entry)) or objection(@movements, entry) is not none { return false }

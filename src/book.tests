@@ -149,11 +149,19 @@ fn matches(logbook: Book) -> List<(Int, Int)> {
     .filter_map(flight => (flight.takeoff.number, try flight.landing?.number))
 }
 
+// Each join, as the numbers of its takeoff and its tow.
+fn joined(logbook: Book) -> List<(Int, Int)> {
+  logbook.outcome().flights
+    .filter_map(flight => (flight.takeoff.number, try flight.takeoff.tow?.number))
+    .filter(((flight, towed)) => flight != towed)
+}
+
 // Tries corrections to every movement, and compares each with what it does when a person sends it.
 fn check_corrections_by_script(logbook: Book) {
   // These fall before, on, between and after the times of the steps below.
   times = [at(-4, 0), at(7, 30), at(9, 0), at(9, 30), at(10, 2), at(22, 30), at(23, 30)]
   before = matches(logbook)
+  joined_before = joined(logbook)
   for number, _ in logbook.movements {
     actions = times.map(time => correction(number, time: time)) + [
       correction(number, pilot: "ann"),
@@ -166,7 +174,9 @@ fn check_corrections_by_script(logbook: Book) {
       by_script = Entry { ..by_person, sender: Sender { ..by_person.sender, is_attended: false } }
       var corrected = copy logbook
       _ = corrected.add(by_person)
-      if matches(corrected).all(found => before.has(found)) {
+      if joined(corrected).any(found => not joined_before.has(found)) {
+        expect logbook.review(by_script) == :refused(:makes_a_join)
+      } else if matches(corrected).all(found => before.has(found)) {
         expect logbook.review(by_script) == :fresh
       } else {
         expect logbook.review(by_script) == :refused(:makes_a_match)
@@ -188,6 +198,7 @@ type Number = Int where 1 <= it <= 5
 
 type Step =
   | up(Slot, Pilot?)
+  | towed(Slot, Pilot?)
   | down(Slot, Pilot?)
   | other_glider(Slot)
   | join(Number, Number)
@@ -199,11 +210,14 @@ fn report(slot: Slot, pilot: Pilot?) -> Report {
   Report { glider: "K8", at: at(slot.hour, slot.minute), pilot: pilot.map(one => "{one.name}") }
 }
 
-test "a script's correction is refused exactly when it would make a new match" (steps: Steps) {
+test "a script's correction is refused exactly when it would make a join or a match" (
+  steps: Steps,
+) {
   var logbook = Book.new()
   for i, step in steps {
     next = entry("id-{i}", match step {
       :up(slot, pilot) => :takeoff(report(slot, pilot))
+      :towed(slot, pilot) => tow("K8", report(slot, pilot).at, report(slot, pilot).pilot)
       :down(slot, pilot) => :landing(report(slot, pilot))
       :other_glider(slot) => takeoff("K13", at(slot.hour, slot.minute))
       :join(first, second) => pair(first, second)
@@ -232,6 +246,33 @@ test "the same goes for the doubts that drawn steps seldom reach" {
       )
     )
   )
+}
+
+test "a script can't make a join by getting something else out of the way" {
+  launch = [takeoff("K8", at(10, 0)), tow("K8", at(10, 2))]
+  (third, change) = each(
+    (tow("K8", at(10, 1)), correction(3, time: at(12, 0))),
+    (takeoff("K8", at(10, 1)), correction(1, time: at(12, 0))),
+    (landing("K8", at(10, 1)), correction(3, time: at(9, 0))),
+  )
+
+  logbook = book_of(launch + [third])
+  expect logbook.review(entry("a", change, is_attended: false)) == :refused(:makes_a_join)
+  check_corrections_by_script(logbook)
+}
+
+test "nor by undoing a tow's pairing" {
+  logbook =
+    book_of([tow("K8", at(10, 0)), landing("K8", at(10, 0)), pair(1, 2), takeoff("K8", at(9, 0))])
+  expect logbook.review(entry("a", correction(1, time: at(9, 0)), is_attended: false))
+    == :refused(:makes_a_join)
+}
+
+test "a script may undo a join, unless that closes a flight" {
+  logbook = book_of([takeoff("K8", at(10, 0)), tow("K8", at(10, 1)), landing("K8", at(11, 0))])
+  expect logbook.review(entry("a", correction(2, time: at(12, 0)), is_attended: false)) == :fresh
+  expect logbook.review(entry("a", correction(1, time: at(12, 0)), is_attended: false))
+    == :refused(:makes_a_match)
 }
 
 test "a saved entry is restored unless it's a double, or no version would have taken it" {

@@ -84,3 +84,24 @@ fn between(timeline: [Movement], from: Moment, to: Moment) -> [Movement] {
   rest = timeline[timeline.partition_point(movement => movement.at < from)..]
   rest[..rest.partition_point(movement => movement.at <= to)]
 }
+
+// Whether each tow that's folded into a takeoff in `after` was folded into the same one in
+// `before`.
+pub spec fn has_no_new_join(before: [Movement], after: [Movement]) -> Bool {
+  every now in after {
+    if now.tow is some(tow) and tow.number != now.number {
+      any was in before { was.number == now.number and was.tow?.number == tow.number }
+    }
+  }
+}
+
+pub fn gains_a_join(before: [Movement], after: [Movement]) -> Bool {
+  claim result == not has_no_new_join(before, after)
+
+  known = Set.of(before.map(was => (was.number, was.tow?.number)))
+  after.any(now => {
+    now.tow is some(tow)
+      and tow.number != now.number
+      and not known.has((now.number, some(tow.number)))
+  })
+}

@@ -606,3 +606,30 @@ test "a second tow undoes a join, until it's withdrawn" {
     expect rows_under("Flights") == ["2 K8 - 10:00 form 10:45 3 screen 0:45"]
   })
 }
+
+test "only a person's correction makes a join" {
+  with_daemon(() => {
+    _ = seen("takeoff", "10:00")
+    _ = tow_at("10:03:01", "a")
+    expect seen("landing", "10:45").contains("HELD")
+    expect open_numbers() == ["1", "2"]
+
+    correction = "correct 2 --id b --time 2027-01-05T10:03:00 --reason watch"
+    expect form(correction) == "{left_to_a_person}, since it would join a tow to a takeoff"
+    expect run_command("entries").stdout.lines().size == 3
+    expect screen(correction) == "0 entry 4 recorded: K8's flight 1 has landed"
+    expect rows_under("Flights") == ["1 K8 - 10:00 screen 10:45 3 screen 0:45"]
+  })
+}
+
+test "a joined tow is paired by its flight's number" {
+  with_daemon(() => {
+    _ = seen("takeoff", "10:00")
+    _ = form(`tow K8 2027-01-05T10:00 --tug G-TUG --height 2000 --id a --pilot "Lee, Ann"`)
+    expect seen("landing", "10:45", "--pilot Bob").contains("HELD")
+    expect rows_under("UNACCOUNTED") == ["1 K8 Lee, Ann 10:00 screen"]
+    expect screen("pair 2 3 --id b")
+      == "1 logbook: refused: that tow is part of flight 1, so pair that flight instead"
+    expect screen("pair 1 3 --id b") == "0 entry 4 recorded: K8's flight 1 has landed"
+  })
+}
