@@ -7,6 +7,7 @@ pub type Refusal =
   | id_taken(Int)
   | no_such_movement(Int)
   | nothing_to_change
+  | not_a_tow(Int)
   | needs_a_person
   | makes_a_join
   | makes_a_match
@@ -25,7 +26,9 @@ pub Refusal is Shown {
     match self {
       :id_taken(number) => "this program already used that id for entry {number}, which differs"
       :no_such_movement(number) => "entry {number} isn't a takeoff or a landing, or was withdrawn"
-      :nothing_to_change => "a correction needs a glider, a time or a pilot"
+      :nothing_to_change =>
+        "a correction needs a glider, a time or a pilot, or a tow's tug or height"
+      :not_a_tow(number) => "entry {number} isn't a tow, so it has no tug or height"
       :needs_a_person => "only an attended program may pair, withdraw or change the glider"
       :makes_a_join =>
         "a person has to make this correction, since it would join a tow to a takeoff"
@@ -161,8 +164,14 @@ fn objection(movements: Map<Int, Movement>, entry: Entry) -> Refusal? {
 
   match entry.request.action {
     :takeoff(_) | :tow(_) | :landing(_) => none
-    :correct(Correction { glider: none, at: none, pilot: none, .. }) => :nothing_to_change
-    :correct(correction) => missing(movements, correction.entry)
+    :correct(Correction { glider: none, at: none, pilot: none, tug: none, height: none, .. }) =>
+      :nothing_to_change
+    :correct(Correction { entry: number, tug: none, height: none, .. }) =>
+      missing(movements, number)
+    :correct(Correction { entry: number, .. }) => {
+      movement = movements.get(number) else return :no_such_movement(number)
+      if movement.tow is none { :not_a_tow(number) } else { none }
+    }
     :withdraw(withdrawal) => missing(movements, withdrawal.entry)
     :pair(pairing) => {
       takeoff = movements.get(pairing.takeoff) else return :no_such_movement(pairing.takeoff)
@@ -291,7 +300,18 @@ pub spec fn has_effect(
         at: correction.at else was.at,
         pilot: correction.pilot else was.pilot,
         reported: if correction.at is none { was.reported } else { entry.received },
-        paired_with: none,
+        paired_with: if correction.glider is none
+            and correction.at is none
+            and correction.pilot is none {
+          was.paired_with
+        } else {
+          none
+        },
+        tow: was.tow.map(tow => Aerotow {
+          ..tow,
+          tug: correction.tug else tow.tug,
+          height: correction.height else tow.height,
+        }),
       }
       and differs_only_at(before, after, correction.entry, correction.entry)
     :withdraw(withdrawal) => not after.has(withdrawal.entry)
@@ -358,8 +378,13 @@ spec fn Book.could_have_taken(self, entry: Entry) -> Bool {
   (every earlier in @entries { not has_same_id(earlier, entry) }) and match entry.request.action {
     :takeoff(_) | :tow(_) | :landing(_) => true
     :correct(change) => @movements.has(change.entry)
+      and ((change.tug is none and change.height is none)
+        or @movements[change.entry].tow is not none)
       and if change.glider is none {
-        change.at is not none or change.pilot is not none
+        change.at is not none
+          or change.pilot is not none
+          or change.tug is not none
+          or change.height is not none
       } else {
         is_person
       }
@@ -427,12 +452,20 @@ fn movement_of(kind: Kind, report: Report, entry: Entry, number: Int) -> Movemen
 }
 
 fn correct(edit movement: Movement, correction: Correction, received: Moment) {
-  movement.paired_with = none  // The person who paired it was looking at something else.
+  if correction is not Correction { glider: none, at: none, pilot: none, .. } {
+    movement.paired_with = none  // The person who paired it was looking at something else.
+  }
+
   if correction.glider is some(glider) { movement.glider = glider }
   if correction.pilot is some(pilot) { movement.pilot = pilot }
   if correction.at is some(time) {
     movement.at = time
     movement.reported = received
+  }
+
+  if edit movement.tow is some(tow) {
+    if correction.tug is some(tug) { tow.tug = tug }
+    if correction.height is some(height) { tow.height = height }
   }
 }
 

@@ -318,3 +318,22 @@ test "a tow that a person has paired stays apart until it's corrected itself" {
   expect open_flights(day + [withdrawal(2)]) == [1, 4]
   expect open_flights(day + [withdrawal(2), correction(1, pilot: "Ann")]) == [4]
 }
+
+test "a tug or a height is corrected by any program, and alone undoes no pairing" {
+  day = [tow("K8", at(11, 0)), landing("K8", at(11, 0)), pair(1, 2)]
+  var logbook = book_of(day)
+  _ = logbook.add(entry("a", correction(1, height: 300), is_attended: false))
+  _ = logbook.add(entry("b", correction(1, tug: "G-PULL"), is_attended: false))
+  expect logbook.movements[1].tow
+    == Aerotow { number: 1, program: "screen", tug: "G-PULL", height: 300 }
+  expect matches(logbook) == [(1, 2)]
+  expect open_flights(day + [correction(1, pilot: "Ann", height: 300)]) == [1]
+}
+
+test "only a tow has a tug or a height, and its takeoff doesn't" {
+  logbook = book_of([takeoff("K8", at(11, 0)), landing("K8", at(12, 0)), tow("K8", at(11, 0))])
+  number = each(1, 2)
+  action = each(correction(number, tug: "G-PULL"), correction(number, pilot: "Ann", height: 0))
+  expect logbook.review(entry("a", action)) == :refused(:not_a_tow(number))
+  expect logbook.review(entry("a", correction(9, height: 0))) == :refused(:no_such_movement(9))
+}

@@ -31,6 +31,8 @@ pub data Correction {
   glider: Glider? = none,
   at: Moment? = none,
   pilot: Label? = none,
+  tug: Glider? = none,
+  height: Height? = none,
 }
 
 // Says that a takeoff, a tow or a landing didn't happen, or is in the book twice.

@@ -1,7 +1,7 @@
 import sim
 import system { FakeDisk, FakeLog }
 import ./entries { Report }
-import ./samples { at, correction, entry, landing, pair, takeoff, withdrawal }
+import ./samples { at, correction, entry, landing, pair, takeoff, tow, withdrawal }
 
 with Fs, Disk, FileInfo, FileControl = FakeDisk.new(), Log = FakeLog.new()
 
@@ -79,9 +79,11 @@ type Pilot = ann | bob
 
 type Change =
   | up(Hour, Pilot)
+  | towed(Hour, Pilot)
   | down(Hour, Pilot)
   | retime(Number, Hour)
   | repilot(Number, Pilot)
+  | retug(Number)
   | drop(Number)
   | join(Number, Number)
 
@@ -91,9 +93,11 @@ type Steps = List<Step> where it.size <= 12
 fn action_of(change: Change) -> entries.Action {
   match change {
     :up(hour, pilot) => :takeoff(Report { glider: "K8", at: at(hour, 0), pilot: pilot.name })
+    :towed(hour, pilot) => tow("K8", at(hour, 1), pilot.name)
     :down(hour, pilot) => :landing(Report { glider: "K8", at: at(hour, 30), pilot: pilot.name })
     :retime(number, hour) => correction(number, time: at(hour, 15))
     :repilot(number, pilot) => correction(number, pilot: pilot.name)
+    :retug(number) => correction(number, tug: "G-PULL", height: 300)
     :drop(number) => withdrawal(number)
     :join(first, second) => pair(first, second)
   }

@@ -65,6 +65,8 @@ data CorrectOptions {
   glider: Text?,
   time: Text?,
   pilot: Label?,
+  tug: Text?,       // for a tow
+  height: Height?,  // for a tow, in feet
 }
 
 data WithdrawOptions {
@@ -193,9 +195,16 @@ fn read_tow(glider: Str, time: Str, options: TowOptions) -> Tow {
 }
 
 fn read_correction(entry: Int, options: CorrectOptions) -> Correction {
-  var correction = Correction { entry, reason: options.reason, pilot: options.pilot }
+  var correction = Correction {
+    entry,
+    reason: options.reason,
+    pilot: options.pilot,
+    height: options.height,
+  }
+
   if options.glider is some(glider) { correction.glider = read_name("glider", glider) }
   if options.time is some(time) { correction.at = read_time(time) }
+  if options.tug is some(tug) { correction.tug = read_name("tug", tug) }
   correction
 }
 

@@ -633,3 +633,21 @@ test "a joined tow is paired by its flight's number" {
     expect screen("pair 1 3 --id b") == "0 entry 4 recorded: K8's flight 1 has landed"
   })
 }
+
+test "the form corrects a paired tow's height, and the flight stays closed" {
+  with_daemon(() => {
+    _ = tow_at("11:00", "a")
+    expect seen("landing", "11:00").contains("HELD")
+    expect screen("pair 1 2 --id b") == "0 entry 3 recorded: K8's flight 1 has landed"
+    expect form("correct 1 --id c --height 300 --reason rope")
+      == "0 entry 4 recorded: K8's flight 1 has landed"
+    expect rows_under("Changes")[1]
+      .ends_with("form corrected tow 1 (K8 at 11:00) to height 300: rope")
+    expect form("correct 2 --id d --height 300 --reason rope")
+      == "1 logbook: refused: entry 2 isn't a tow, so it has no tug or height"
+    expect form("correct 1 --id d --height 20001 --reason rope").starts_with("2 ")
+
+    _ = form("correct 1 --id d --tug g-pull --reason typo")
+    expect rows_under("Changes")[2].ends_with("to tug G-PULL: typo")
+  })
+}

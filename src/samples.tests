@@ -20,8 +20,10 @@ pub fn correction(
   glider: Text? = none,
   time: Moment? = none,
   pilot: Text? = none,
+  tug: Text? = none,
+  height: Int? = none,
 ) -> Action {
-  :correct(Correction { entry: number, reason: "mistyped", glider, at: time, pilot })
+  :correct(Correction { entry: number, reason: "mistyped", glider, at: time, pilot, tug, height })
 }
 
 pub fn withdrawal(number: Int) -> Action {

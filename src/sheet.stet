@@ -195,5 +195,7 @@ fn new_values(correction: Correction, day: Day) -> Text {
   if correction.glider is some(glider) { values.push(glider) }
   if correction.at is some(moment) { values.push(day.show(moment)) }
   if correction.pilot is some(pilot) { values.push("pilot {pilot}") }
+  if correction.tug is some(tug) { values.push("tug {tug}") }
+  if correction.height is some(height) { values.push("height {height}") }
   values.join(", ")
 }
