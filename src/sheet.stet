@@ -95,7 +95,15 @@ pub fn render(logbook: Book, day: Day) -> Sheet {
     )
   )
   text.add(section("Totals", "Glider,Landed,Time", total_rows(flown)))
-  text.add(section("Changes", "Entry,When,Sent by,What", change_rows(logbook.entries, day)))
+  text.add(
+    section(
+      "Tows",
+      "Entry,Flight,Glider,Tug,Height,Sent by",
+      flown.filter_map(flight => tow_row(flight)),
+    )
+  )
+  text.add(section("Tows by tug", "Tug,Tows", tug_rows(flown)))
+  text.add(section("Changes", "Entry,When,Sent by,What", change_rows(logbook.entries, flown, day)))
   Sheet { text, needs_attention }
 }
 
@@ -162,8 +170,31 @@ fn total_row(name: Str, lengths: [Int]) -> List<Text> {
   [name, "{lengths.size}", hours(lengths.sum())]
 }
 
-// The changes that were made on this day, or to something that was first logged for this day.
-fn change_rows(all: [Entry], day: Day) -> List<List<Text>> {
+fn tow_row(flight: Flight) -> List<Text>? {
+  tow = try flight.takeoff.tow
+  row: List<Text> = [
+    "{tow.number}",
+    "{flight.takeoff.number}",
+    flight.takeoff.glider,
+    tow.tug,
+    "{tow.height}",
+    tow.program,
+  ]
+  row
+}
+
+fn tug_rows(flown: [Flight]) -> List<List<Text>> {
+  var by_tug = Map<Text, Int>()
+  for flight in flown { by_tug.increment(flight.takeoff.tow?.tug else continue) }
+  by_tug.keys().sorted().map(tug => tug_row(tug, by_tug[tug]))
+}
+
+fn tug_row(tug: Str, tows: Int) -> List<Text> { [tug, "{tows}"] }
+
+// The changes that were made on this day, to something that was first logged for this day, or to
+// one of its flights' tows.
+fn change_rows(all: [Entry], flown: [Flight], day: Day) -> List<List<Text>> {
+  tows = Set.of(flown.filter_map(flight => flight.takeoff.tow?.number))
   var rows = List<List<Text>>()
   for position, entry in all {
     (number, verb, details) = match entry.request.action {
@@ -181,7 +212,7 @@ fn change_rows(all: [Entry], day: Day) -> List<List<Text>> {
       else => panic("the book only lets a takeoff, a tow or a landing be changed")
     }
 
-    if day.has(entry.received) or day.has(report.at) {
+    if day.has(entry.received) or day.has(report.at) or tows.has(number) {
       what = "{verb} {kind} {number} ({report.glider} at {day.show(report.at)}){details}"
       rows.push(["{position + 1}", day.show(entry.received), entry.sender.program, what])
     }

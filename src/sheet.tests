@@ -1,5 +1,5 @@
 import ./entries { Report }
-import ./samples { at, book_of, correction, landing, pair, takeoff, withdrawal }
+import ./samples { at, book_of, correction, landing, pair, takeoff, tow, withdrawal }
 
 fn sheet_of(actions: [Action], date: Str = "2027-03-01", tz: Str = "UTC0") -> Sheet {
   render(book_of(actions), Day {
@@ -91,4 +91,50 @@ test "a change of glider is listed with the glider that was first logged" {
   sheet = sheet_of([takeoff("K8", at(10, 0)), correction(1, glider: "K13", pilot: "Ann")])
   expect sheet.text.contains("1       K13     Ann    10:00    screen\n")
   expect sheet.text.contains("corrected takeoff 1 (K8 at 10:00) to K13, pilot Ann: mistyped\n")
+}
+
+test "the day's tows are listed, and counted for each tug" {
+  sheet = sheet_of([
+    takeoff("K8", at(10, 0)),
+    tow("K8", at(10, 1), pilot: "Ann"),
+    landing("K8", at(10, 45)),
+    tow("K13", at(9, 0)),
+    tow("LS4", at(12, 0)),
+    correction(5, tug: "G-PULL", height: 300),
+    tow("LS8", at(13, 0)),
+    withdrawal(7),
+    tow("LS8", at(34, 0)),
+    landing("LS8", at(35, 0)),
+  ])
+
+  expect sheet.text.contains("\n1       K8      Ann    10:00    screen   10:45 ")
+  expect sheet.text.ends_with("""
+    All     1       0:45
+
+    Tows
+    Entry  Flight  Glider  Tug     Height  Sent by
+    4      4       K13     G-TUG   2000    screen
+    2      1       K8      G-TUG   2000    screen
+    5      5       LS4     G-PULL  300     screen
+
+    Tows by tug
+    Tug     Tows
+    G-PULL  1
+    G-TUG   2
+
+    Changes
+    Entry  When   Sent by  What
+    6      23:00  screen   corrected tow 5 (LS4 at 12:00) to tug G-PULL, height 300: mistyped
+    8      23:00  screen   withdrew tow 7 (LS8 at 13:00): entered twice
+
+    """)
+}
+
+test "a tow belongs to its flight's day, and so does a change to it" {
+  launch = [takeoff("K8", at(0, -1)), tow("K8", at(0, 1)), correction(2, height: 300)]
+  expect not sheet_of(launch).text.contains("Tows")
+
+  text = sheet_of(launch, date: "2027-02-28").text
+  expect text.contains("\n2      1       K8      G-TUG  300     screen\n")
+  expect text.contains("corrected tow 2 (K8 at 2027-03-01 00:01) to height 300")
 }
