@@ -9,6 +9,7 @@ import system
 import time { Date }
 import zone
 import server/wal
+import ./billing
 import ./book
 import ./client
 import ./daemon
@@ -45,6 +46,7 @@ type Command =
   | withdraw(entry: Int, WithdrawOptions)  // strike out a takeoff, a tow or a landing
   | pair(takeoff: Int, landing: Int, PairOptions)  // say which flight a landing ends
   | sheet(date: Date?)  // print the day's flights, and the gliders that are unaccounted for
+  | tows(from: Date, to: Date)  // print the tows of those days as CSV, for the treasurer
   | entries  // print every entry and who sent it, as lines of JSON
 
 data ReportOptions {
@@ -146,6 +148,15 @@ fn print_sheet(folder: Path, date: Date?) {
   }
 }
 
+fn print_tows(folder: Path, from: Date, to: Date) {
+  if from > to {
+    fail Stop { exit: :bad_usage, message: "{from} is after {to}" }
+  }
+
+  local = local_zone()
+  Console.print(billing.render(read_book(folder), from, to, local).trim_suffix("\n"))
+}
+
 data Listed is Json { entry: Int, sender: Sender, received: Moment, id: Label, action: Action }
 
 fn print_entries(folder: Path) {
@@ -222,6 +233,7 @@ fn run(folder: Path, command: Command) {
     :pair(takeoff, landing, options) =>
       send(folder, options.id, :pair(Pairing { takeoff, landing }))
     :sheet(date) => print_sheet(folder, date)
+    :tows(from, to) => print_tows(folder, from, to)
     :entries => print_entries(folder)
   }
 }

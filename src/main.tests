@@ -498,6 +498,7 @@ test "a tow with no takeoff is a flight of its own" {
   with_daemon(() => {
     expect tow_at("11:00", "a") == "0 entry 1 recorded: K8's flight 1 is open"
     expect rows_under("UNACCOUNTED") == ["1 K8 - 11:00 form"]
+    expect billed() == ["2027-01-05,11:00,1,1,K8,,G-TUG,2000,open"]
     expect run_command("sheet 2027-01-05").exit_code == 4
 
     _ = screen("landing K8 2027-01-05T11:40 --id b")
@@ -529,6 +530,14 @@ fn seen(kind: Str, time: Str, options: Str = "") -> Text {
   screen("{kind} K8 2027-01-05T{time} --id {kind}-{time} {options}")
 }
 
+// The treasurer's list up to 5 January, after its header.
+fn billed(from: Str = "2027-01-05") -> List<Text> {
+  result = run_command("tows {from} 2027-01-05")
+  lines = result.stdout.lines()
+  expect result.exit_code == 0 and lines[0] == "date,time,tow,flight,glider,pilot,tug,height,state"
+  lines[1..].map(line => copy line)
+}
+
 fn open_numbers() -> List<Text> { rows_under("UNACCOUNTED").map(row => copy row.cut(' ').0) }
 
 test "a tow and its takeoff are one flight, wherever the tow comes" {
@@ -553,11 +562,16 @@ test "a tow and its takeoff are one flight, wherever the tow comes" {
     expect rows_under("Flights") == [flight]
     expect run_command("sheet 2027-01-05").exit_code == 0
 
+    expect rows_under("Tows\n") == ["{position + 1} {flight[..1]} K8 G-TUG 2000 form"]
+    expect rows_under("Tows by tug") == ["G-TUG 1"]
+
+    line = "2027-01-05,10:00,{position + 1},{flight[..1]},K8,Ann,G-TUG,2000,landed"
     main_host().kill()
+    expect billed() == [line]
     main_host().start()
     expect tow_at("10:01", "a")
       == "0 entry {position + 1} was already recorded: K8's flight {flight[..1]} has landed"
-    expect rows_under("Flights") == [flight]
+    expect rows_under("Flights") == [flight] and billed() == [line]
   })
 }
 
@@ -601,6 +615,7 @@ test "a second tow undoes a join, until it's withdrawn" {
 
     _ = screen("withdraw 4 --id c --reason twice")
     expect rows_under("Flights") == ["1 K8 - 10:00 screen 10:45 3 screen 0:45"]
+    expect billed() == ["2027-01-05,10:00,2,1,K8,,G-TUG,2000,landed"]
 
     _ = screen("withdraw 1 --id d --reason twice")
     expect rows_under("Flights") == ["2 K8 - 10:00 form 10:45 3 screen 0:45"]
@@ -631,6 +646,7 @@ test "a joined tow is paired by its flight's number" {
     expect screen("pair 2 3 --id b")
       == "1 logbook: refused: that tow is part of flight 1, so pair that flight instead"
     expect screen("pair 1 3 --id b") == "0 entry 4 recorded: K8's flight 1 has landed"
+    expect billed() == [`2027-01-05,10:00,2,1,K8,"Lee, Ann",G-TUG,2000,landed`]
   })
 }
 
@@ -643,11 +659,49 @@ test "the form corrects a paired tow's height, and the flight stays closed" {
       == "0 entry 4 recorded: K8's flight 1 has landed"
     expect rows_under("Changes")[1]
       .ends_with("form corrected tow 1 (K8 at 11:00) to height 300: rope")
+    expect billed() == ["2027-01-05,11:00,1,1,K8,,G-TUG,300,landed"]
     expect form("correct 2 --id d --height 300 --reason rope")
       == "1 logbook: refused: entry 2 isn't a tow, so it has no tug or height"
     expect form("correct 1 --id d --height 20001 --reason rope").starts_with("2 ")
 
     _ = form("correct 1 --id d --tug g-pull --reason typo")
     expect rows_under("Changes")[2].ends_with("to tug G-PULL: typo")
+  })
+}
+
+// The last version without tows wrote these files. They hold K8's takeoff at 23:59 on 4 January.
+const old_takeoff = embed "old_takeoff/"
+
+test "a tow is billed on its flight's day, even if an earlier version logged the takeoff" {
+  is_old = each(false, true)
+  with_daemon(() => {
+    if is_old {
+      main_host().kill()
+      for (name, contents) in old_takeoff { write_file("club/{name}", contents) }
+      main_host().start()
+    } else {
+      _ = screen("takeoff K8 2027-01-04T23:59 --id a")
+    }
+
+    expect tow_at("00:01", "b") == "0 entry 2 recorded: K8's flight 1 is open"
+    expect billed() == []
+    expect billed("2027-01-04") == ["2027-01-04,23:59,2,1,K8,,G-TUG,2000,open"]
+  })
+}
+
+test "there's no list for bad dates, or from the wrong folder" {
+  with_daemon(() => {
+    for dates in [
+      "2027-01-06 2027-01-05",
+      "2027-02-30 2027-03-01",
+      "2027-01-05 soon",
+      "2027-01-05",
+    ] {
+      result = run_command("tows {dates}")
+      expect result.exit_code == 2 and result.stdout == ""
+    }
+
+    expect said("--dir elsewhere tows 2027-01-05 2027-01-05")
+      .starts_with("1 logbook: the logbook in")
   })
 }
