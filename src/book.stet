@@ -1,6 +1,6 @@
 // The logbook in memory. Entries are numbered from 1, and are never changed or removed.
 import ./entries { Action, Correction, Entry, Glider, Pairing, Report }
-import ./flights { Aerotow, Kind, Movement, Outcome }
+import ./flights { Aerotow, Flight, Kind, Movement, Outcome }
 import ./joins
 
 pub type Refusal =
@@ -66,7 +66,7 @@ pub type Book {
   }
   claim every number, movement in @movements {
     (movement.tow is not none) == (@entries[number - 1].request.action is :tow(_))
-      and if movement.tow is some(tow) { tow.number == number }
+      and if movement.tow is some(tow) { tow.number == number and movement.kind is :takeoff }
   }
   // A takeoff, a tow or a landing stands until a person withdraws it.
   claim every i in 0..@entries.size {
@@ -473,12 +473,14 @@ fn correct(edit movement: Movement, correction: Correction, received: Moment) {
 pub fn Book.outcome_for(self, glider: Glider) -> Outcome {
   claim every flight in result.flights {
     if flight.landing is some(landing) {
-      @movements.get(flight.takeoff.number) == flight.takeoff
+      flight.takeoff.glider == glider
+        and @joined(glider).has(flight.takeoff)
         and @movements.get(landing.number) == landing
         and @is_match(flight.takeoff, landing)
     }
   }
 
+  proof each_glider_has_its_own(self, glider)
   match_glider(@movements, glider)
 }
 
@@ -494,18 +496,38 @@ pub spec fn Book.movements_of(self, glider: Glider) -> [Movement] {
   @movements.values().filter(movement => movement.glider == glider)
 }
 
+pub spec fn Book.joined(self, glider: Glider) -> [Movement] { joins.folded(@movements_of(glider)) }
+
 // Whether this landing ends that takeoff's flight, going by all that's known of the glider.
 pub spec fn Book.is_match(self, takeoff: Movement, landing: Movement) -> Bool {
   takeoff.glider == landing.glider
-    and flights.ends_flight(@movements_of(takeoff.glider), takeoff, landing)
+    and flights.ends_flight(@joined(takeoff.glider), takeoff, landing)
 }
 
 // The same for every glider.
 pub fn Book.outcome(self) -> Outcome {
-  // Every takeoff that stands is a flight.
+  // Every takeoff and every tow that stands is in a flight.
   claim every _, takeoff in @movements {
     if takeoff.kind is :takeoff {
-      any flight in result.flights { flight.takeoff == takeoff }
+      any flight in result.flights { flight.takeoff.stands_for(takeoff.number) }
+    }
+  }
+
+  // The harm: a tow is in no second flight, and no landing before it closes its own.
+  claim every one in result.flights {
+    every other in result.flights {
+      if one.takeoff.tow is some(tow) and other.takeoff.tow?.number == tow.number {
+        one.takeoff == other.takeoff
+      }
+    }
+  }
+
+  claim every flight in result.flights {
+    if flight.takeoff.tow is some(kept) {
+      @movements.get(kept.number) is some(tow)
+        and tow.tow == kept
+        and tow.glider == flight.takeoff.glider
+        and if flight.landing is some(landing) { landing.at >= tow.at }
     }
   }
 
@@ -518,7 +540,7 @@ pub fn Book.outcome(self) -> Outcome {
   }
 
   claim every held in result.held {
-    every _, takeoff in @movements { not @is_match(takeoff, held.landing) }
+    every takeoff in @joined(held.landing.glider) { not @is_match(takeoff, held.landing) }
   }
 
   // A flight is closed by the landing that ends it, and is open if there's none.
@@ -531,7 +553,7 @@ pub fn Book.outcome(self) -> Outcome {
   // Nothing is made up.
   claim every flight in result.flights {
     flight.takeoff.kind is :takeoff
-      and @movements.get(flight.takeoff.number) == flight.takeoff
+      and @joined(flight.takeoff.glider).has(flight.takeoff)
       and if flight.landing is some(landing) { @movements.get(landing.number) == landing }
   }
 
@@ -563,12 +585,6 @@ pub fn Book.outcome(self) -> Outcome {
   by_glider = @movements.values().group_by(movement => movement.glider)
   prove every _, movement in @movements { by_glider[movement.glider].has(movement) }
   for _, movements in by_glider {
-    invariant every _, takeoff in @movements {
-      if takeoff.kind is :takeoff and not _rest.has(takeoff.glider) {
-        any flight in all.flights { flight.takeoff == takeoff }
-      }
-    }
-
     invariant every flight in all.flights {
       match_glider(@movements, flight.takeoff.glider).flights.has(flight)
     }
@@ -592,19 +608,36 @@ pub fn Book.outcome(self) -> Outcome {
     all.held.extend(outcome.held)
   }
 
-  prove every glider: Glider { flights.has_distinct_numbers(@movements_of(glider)) } by {
+  prove every glider: Glider { flights.has_distinct_numbers(@joined(glider)) } by {
     each_glider_has_its_own(self, glider)
   }
 
   prove every glider: Glider {
-    every movement in @movements_of(glider) {
-      movement.glider == glider and @movements.get(movement.number) == movement
-    }
+    every movement in @joined(glider) { is_from(self, glider, movement) }
   } by {
     each_glider_has_its_own(self, glider)
   }
 
-  prove every _, movement in @movements { @movements_of(movement.glider).has(movement) }
+  prove every _, movement in @movements { is_kept(self, movement) } by {
+    each_is_kept(self, movement)
+  }
+
+  prove every flight in all.flights { is_sound(self, flight) } by {
+    each_flight_is_sound(self, flight)
+  }
+
+  prove every glider: Glider { has_each_tow_once(@joined(glider)) } by {
+    each_glider_has_its_own(self, glider)
+  }
+
+  prove every _, takeoff in @movements {
+    if takeoff.kind is :takeoff {
+      any flight in match_glider(@movements, takeoff.glider).flights {
+        flight.takeoff.stands_for(takeoff.number)
+      }
+    }
+  }
+
   prove every _, landing in @movements {
     if landing.kind is :landing {
       own = match_glider(@movements, landing.glider)
@@ -616,10 +649,83 @@ pub fn Book.outcome(self) -> Outcome {
   all
 }
 
-proof fn each_glider_has_its_own(logbook: Book, glider: Glider) {
-  claim flights.has_distinct_numbers(logbook.movements_of(glider))
+// Whether a movement in `Book.joined` has its entry's time and pairing, and a landing is unchanged.
+spec fn is_from(logbook: Book, glider: Glider, now: Movement) -> Bool {
+  now.glider == glider
+    and logbook.movements.get(now.number) is some(was)
+    and (was.kind, was.glider, was.at, was.paired_with)
+      == (now.kind, now.glider, now.at, now.paired_with)
+    and (now.kind is :takeoff or now == was)
+}
+
+spec fn is_kept(logbook: Book, was: Movement) -> Bool {
+  own = logbook.joined(was.glider)
+  if was.kind is :landing {
+    own.has(was)
+  } else {
+    any now in own { now.kind is :takeoff and now.stands_for(was.number) }
+  }
+}
+
+spec fn has_each_tow_once(joined: [Movement]) -> Bool {
+  every one in joined {
+    every other in joined {
+      if one.tow is some(tow) and other.stands_for(tow.number) { one == other }
+    }
+  }
+}
+
+spec fn is_sound(logbook: Book, flight: Flight) -> Bool {
+  if flight.takeoff.tow is some(kept) {
+    logbook.movements.get(kept.number) is some(tow)
+      and tow.tow == kept
+      and tow.glider == flight.takeoff.glider
+      and if flight.landing is some(landing) { landing.at >= tow.at }
+  }
+}
+
+proof fn has_its_entries(logbook: Book, glider: Glider) {
+  claim joins.are_entries(logbook.movements_of(glider))
   claim every movement in logbook.movements_of(glider) {
     movement.glider == glider and logbook.movements.get(movement.number) == movement
+  }
+}
+
+proof fn each_glider_has_its_own(logbook: Book, glider: Glider) {
+  claim flights.has_distinct_numbers(logbook.joined(glider))
+  claim every movement in logbook.joined(glider) { is_from(logbook, glider, movement) }
+  claim has_each_tow_once(logbook.joined(glider))
+
+  has_its_entries(logbook, glider)
+  joins.keeps_numbers_distinct(logbook.movements_of(glider))
+  joins.makes_nothing_up(logbook.movements_of(glider))
+  joins.hides_no_launch(logbook.movements_of(glider))
+}
+
+proof fn each_is_kept(logbook: Book, movement: Movement) {
+  require logbook.movements.get(movement.number) == movement
+  claim is_kept(logbook, movement)
+
+  has_its_entries(logbook, movement.glider)
+  prove logbook.movements_of(movement.glider).has(movement)
+  joins.loses_nothing(logbook.movements_of(movement.glider))
+}
+
+proof fn each_flight_is_sound(logbook: Book, flight: Flight) {
+  require logbook.joined(flight.takeoff.glider).has(flight.takeoff)
+  require if flight.landing is some(landing) {
+    logbook.joined(flight.takeoff.glider).has(landing)
+      and flights.ends_flight(logbook.joined(flight.takeoff.glider), flight.takeoff, landing)
+  }
+
+  claim is_sound(logbook, flight)
+
+  glider = flight.takeoff.glider
+  has_its_entries(logbook, glider)
+  each_glider_has_its_own(logbook, glider)
+  joins.hides_no_launch(logbook.movements_of(glider))
+  prove if flight.landing is some(landing) {
+    landing.at >= flight.takeoff.at and logbook.movements_of(glider).has(landing)
   }
 }
 

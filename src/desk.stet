@@ -61,10 +61,13 @@ fn subject(action: Action, own_number: Int) -> Int {
   }
 }
 
-// Whether the takeoff or the landing with this number is one end of a closed flight.
+// Whether the takeoff, the tow or the landing with this number is part of a closed flight.
 spec fn has_landed(logbook: Book, number: Int) -> Bool {
-  logbook.movements.get(number) is some(own) and any _, other in logbook.movements {
-    logbook.is_match(own, other) or logbook.is_match(other, own)
+  logbook.movements.get(number) is some(own) and any takeoff in logbook.joined(own.glider) {
+    any _, landing in logbook.movements {
+      logbook.is_match(takeoff, landing)
+        and (takeoff.stands_for(number) or landing.number == number)
+    }
   }
 }
 

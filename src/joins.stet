@@ -33,43 +33,127 @@ pub spec fn is_join(all: [Movement], takeoff: Movement, tow: Movement) -> Bool {
   }
 }
 
+// One glider's movements, with each joined tow folded into its takeoff.
+pub spec fn folded(all: [Movement]) -> [Movement] {
+  all.filter_map(movement => what_stands(all, movement))
+}
+
+spec fn what_stands(all: [Movement], movement: Movement) -> Movement? {
+  if any takeoff in all { is_join(all, takeoff, movement) } { return none }
+  tow = all.first_where(other => is_join(all, movement, other)) else return movement
+  Movement { ..movement, pilot: movement.pilot else tow.pilot, tow: tow.tow }
+}
+
+spec fn is_in_order(timeline: [Movement]) -> Bool {
+  every i in 0..timeline.size {
+    every j in 0..i { timeline[j].at <= timeline[i].at }
+  }
+}
+
 // One glider's movements by kind, each in order of time, so that a season's can be joined quickly.
-data Timelines { takeoffs: List<Movement>, tows: List<Movement>, landings: List<Movement> }
+type Timelines {
+  all: [Movement],
+  takeoffs: List<Movement>,
+  tows: List<Movement>,
+  landings: List<Movement>,
+}
+  claim is_in_order(@takeoffs) and is_in_order(@tows) and is_in_order(@landings)
+  claim every one in @takeoffs { @all.has(one) and one.kind is :takeoff and one.tow is none }
+  claim every one in @tows {
+    @all.has(one) and one.kind is :takeoff and one.tow is not none
+  }
+  claim every one in @landings { @all.has(one) and one.kind is :landing }
+  claim every one in @all { @takeoffs.has(one) or @tows.has(one) or @landings.has(one) }
 
-// Returns one glider's movements, with each joined tow folded into its takeoff.
-pub fn fold_in(take movements: List<Movement>) -> List<Movement> {
-  if movements.all(movement => movement.tow is none) { return movements }
-
-  in_order = movements.sorted_by(movement => movement.at)
-  timelines = Timelines {
+fn Timelines.new(all: [Movement]) -> Timelines {
+  in_order = all.sorted_by(movement => movement.at)
+  Timelines {
+    all,
     takeoffs: in_order.filter(movement => movement.kind is :takeoff and movement.tow is none),
     tows: in_order.filter(movement => movement.kind is :takeoff and movement.tow is not none),
     landings: in_order.filter(movement => movement.kind is :landing),
   }
+}
 
-  movements.filter_map(movement => {
-    other = timelines.partner_of(movement) else return movement
-    if movement.tow is not none { return none }
-    Movement { ..movement, pilot: movement.pilot else other.pilot, tow: other.tow }
-  })
+// Takes one glider's movements, in any order.
+pub fn fold_in(movements: [Movement]) -> List<Movement> {
+  claim result == folded(movements)
+
+  timelines = Timelines.new(movements)
+  movements.filter_map(movement => timelines.fold(movement))
+}
+
+// Returns none for a tow that has joined a takeoff.
+fn Timelines.fold(self, movement: Movement) -> Movement? {
+  claim if @all.has(movement) { result == what_stands(@all, movement) }
+
+  other = @partner_of(movement) else return movement
+  if movement.tow is not none { return none }
+  Movement { ..movement, pilot: movement.pilot else other.pilot, tow: other.tow }
 }
 
 // The tow that a takeoff joins, or the takeoff that a tow joins.
 fn Timelines.partner_of(self, movement: Movement) -> read Movement? {
+  claim if result is some(other) { @all.has(other) }
+  claim if @all.has(movement) {
+    every other in @all {
+      (result == other) == (is_join(@all, movement, other) or is_join(@all, other, movement))
+    }
+  }
+
   if movement.kind is :landing { return none }
   other = try @only_fit(movement)
   if @only_fit(other) is none { none } else { other }
 }
 
+spec fn fit_each_other(all: [Movement], one: Movement, other: Movement) -> Bool {
+  is_fit(all, one, other) or is_fit(all, other, one)
+}
+
 fn Timelines.only_fit(self, launch: Movement) -> read Movement? {
-  others = if launch.tow is none { @tows[..] } else { @takeoffs[..] }
-  near = between(others, launch.at - widest_gap, launch.at + widest_gap)
+  require launch.kind is :takeoff
+  claim if result is some(only) {
+    @all.has(only)
+      and fit_each_other(@all, launch, only)
+      and every other in @all { other == only or not fit_each_other(@all, launch, other) }
+  }
+
+  claim if result is none {
+    every one in @all {
+      not fit_each_other(@all, launch, one)
+        or any other in @all { other != one and fit_each_other(@all, launch, other) }
+    }
+  }
+
+  near = @near(launch)
   first = try near.first_where(other => @fits(launch, other))
   if near.any(other => other != first and @fits(launch, other)) { none } else { first }
 }
 
+// The tows around a takeoff, or the takeoffs around a tow.
+fn Timelines.near(self, launch: Movement) -> [Movement] {
+  claim every other in result { @all.has(other) and are_near(launch, other) }
+  claim every other in @all {
+    if are_near(launch, other) { result.has(other) }
+  }
+
+  others = if launch.tow is none { @tows[..] } else { @takeoffs[..] }
+  between(others, launch.at - widest_gap, launch.at + widest_gap)
+}
+
+spec fn are_near(launch: Movement, other: Movement) -> Bool {
+  other.kind is :takeoff
+    and (launch.tow is none) != (other.tow is none)
+    and launch.at - other.at <= 3m
+    and other.at - launch.at <= 3m
+}
+
 // For a takeoff and a tow that are near enough in time, in either order.
 fn Timelines.fits(self, one: Movement, other: Movement) -> Bool {
+  claim if one.kind is :takeoff and are_near(one, other) {
+    result == fit_each_other(@all, one, other)
+  }
+
   (takeoff, tow) = if one.tow is none { (one, other) } else { (other, one) }
   if tow.paired_with is not none { return false }
   if takeoff.pilot is some(first) and tow.pilot is some(second) {
@@ -81,8 +165,94 @@ fn Timelines.fits(self, one: Movement, other: Movement) -> Bool {
 
 // Both ends are included.
 fn between(timeline: [Movement], from: Moment, to: Moment) -> [Movement] {
+  proved require is_in_order(timeline)
+  claim every one in result { timeline.has(one) and from <= one.at <= to }
+  claim every one in timeline {
+    if from <= one.at <= to { result.has(one) }
+  }
+
   rest = timeline[timeline.partition_point(movement => movement.at < from)..]
   rest[..rest.partition_point(movement => movement.at <= to)]
+}
+
+// What the book guarantees of the movements that it passes in.
+pub spec fn are_entries(all: [Movement]) -> Bool {
+  flights.has_distinct_numbers(all) and every one in all {
+    if one.tow is some(tow) { one.kind is :takeoff and tow.number == one.number }
+  }
+}
+
+pub proof fn makes_nothing_up(all: [Movement]) {
+  claim every now in folded(all) {
+    any was in all {
+      (was.number, was.kind, was.glider, was.at, was.paired_with)
+          == (now.number, now.kind, now.glider, now.at, now.paired_with)
+        and (now.kind is :takeoff or now == was)
+    }
+  }
+}
+
+pub proof fn keeps_numbers_distinct(all: [Movement]) {
+  require flights.has_distinct_numbers(all)
+  claim flights.has_distinct_numbers(folded(all))
+
+  keeps_first_numbers(all, all.size)
+  prove all[..all.size] == all
+}
+
+proof fn keeps_first_numbers(all: [Movement], count: Int) {
+  require flights.has_distinct_numbers(all) and 0 <= count <= all.size
+  decreases count
+  claim flights.has_distinct_numbers(all[..count].filter_map(one => what_stands(all, one)))
+  claim every now in all[..count].filter_map(one => what_stands(all, one)) {
+    any i in 0..count { all[i].number == now.number }
+  }
+
+  if count > 0 {
+    keeps_first_numbers(all, count - 1)
+    spec earlier = all[..count - 1].filter_map(one => what_stands(all, one))
+    spec so_far = all[..count].filter_map(one => what_stands(all, one))
+    if what_stands(all, all[count - 1]) is some(last) {
+      prove last.number == all[count - 1].number
+      prove so_far == earlier + [last]
+      prove every now in earlier { now.number != last.number }
+    } else {
+      prove so_far == earlier
+    }
+  }
+}
+
+pub proof fn loses_nothing(all: [Movement]) {
+  require are_entries(all)
+  claim every was in all {
+    if was.kind is :landing { folded(all).has(was) }
+  }
+
+  claim every was in all {
+    if was.kind is :takeoff {
+      any now in folded(all) { now.kind is :takeoff and now.stands_for(was.number) }
+    }
+  }
+}
+
+// The harm: a tow goes into one takeoff, and never one that has landed before the tow began.
+pub proof fn hides_no_launch(all: [Movement]) {
+  require are_entries(all)
+  claim every one in folded(all) {
+    every other in folded(all) {
+      if one.tow is some(tow) and other.stands_for(tow.number) { one == other }
+    }
+  }
+
+  claim every now in folded(all) {
+    if now.tow is some(kept) {
+      any tow in all {
+        tow.tow == kept and tow.number == kept.number and every landing in all {
+          landing.kind is :takeoff or landing.at < now.at or landing.at >= tow.at
+        }
+      }
+    }
+  }
 }
 
 // Whether each tow that's folded into a takeoff in `after` was folded into the same one in

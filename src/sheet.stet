@@ -50,13 +50,14 @@ pub fn render(logbook: Book, day: Day) -> Sheet {
       or result.text.starts_with("Flight sheet for {day.date}\n\nLANDINGS FOR A PERSON TO CHECK\n")
   }
 
-  // The harm: unless the sheet asks for attention, every takeoff that was ever acknowledged has a
-  // landing that ends it, or a person has withdrawn it.
+  // The harm: unless the sheet asks for attention, every takeoff or tow that was ever acknowledged
+  // has a landing that ends it, or a person has withdrawn it.
   claim every i, entry in logbook.entries {
-    if entry.request.action is :takeoff(_) and not result.needs_attention {
-      book.is_withdrawn(logbook.entries, i + 1)
-        or (logbook.movements.get(i + 1) is some(takeoff)
-          and any _, landing in logbook.movements { logbook.is_match(takeoff, landing) })
+    if entry.request.action is :takeoff(_) | :tow(_) and not result.needs_attention {
+      book.is_withdrawn(logbook.entries, i + 1) or any flight in logbook.outcome().flights {
+        flight.takeoff.stands_for(i + 1)
+          and any _, landing in logbook.movements { logbook.is_match(flight.takeoff, landing) }
+      }
     }
   }
 
