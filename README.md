@@ -1,6 +1,6 @@
 # Glider club logbook
 
-A flight log daemon for Linux 6.5 or later. It launches the club's approved programs, takes takeoffs, landings and corrections from them and their descendants over a Unix socket, and stamps each entry with the program that sent it. Any other caller is refused with a reason.
+A flight log daemon for Linux 6.5 or later. It launches the club's approved programs, takes takeoffs, aerotows, landings and corrections from them and their descendants over a Unix socket, and stamps each entry with the program that sent it. Any other caller is refused with a reason.
 
 It guards against mistakes, such as a forgotten script, and not against a hostile program of its own user, which could edit the logbook's files directly.
 
@@ -29,14 +29,16 @@ Mark a program `"attended": true` if a person operates it, and `"keep_running": 
 | Command | What it does |
 |-|-|
 | `takeoff GLIDER TIME --id ID [--pilot NAME]` | Opens a flight, which has the entry's number |
+| `tow GLIDER TIME --tug TUG --height FEET --id ID [--pilot NAME]` | Joins the takeoff that it fits, or opens a flight of its own. TIME is when the glider left the ground |
 | `landing GLIDER TIME --id ID [--pilot NAME]` | Closes the glider's flight, or is held for a person |
-| `correct ENTRY --id ID --reason WHY` | Changes a `--time` or a `--pilot`, or from an attended program, a `--glider`. Only an attended program's correction may close a flight |
-| `withdraw ENTRY --id ID --reason WHY` | Strikes out a takeoff or a landing. Attended programs only |
-| `pair TAKEOFF LANDING --id ID` | Says which flight a landing ends. Attended programs only |
-| `sheet [DATE]` | Prints the missing gliders, the held landings and the day's flight times |
+| `correct ENTRY --id ID --reason WHY` | Changes a `--time`, a `--pilot`, a tow's `--tug` or `--height`, or from an attended program, a `--glider`. Only an attended program's correction may make a join or close a flight |
+| `withdraw ENTRY --id ID --reason WHY` | Strikes out a takeoff, a tow or a landing. Attended programs only |
+| `pair TAKEOFF LANDING --id ID` | Says which flight a landing ends, by the flight's number and not a joined tow's. Attended programs only |
+| `sheet [DATE]` | Prints the missing gliders, the held landings, and the day's flight times and tows |
+| `tows FROM TO` | Prints the tows of those local dates, both included, as CSV: `date,time,tow,flight,glider,pilot,tug,height,state` |
 | `entries` | Prints every entry and its sender, as lines of JSON |
 
-`sheet` and `entries` read the files, so they work in any terminal of the daemon's user, even while the daemon is down.
+`sheet`, `tows` and `entries` read the files, so they work in any terminal of the daemon's user, even while the daemon is down.
 
 A TIME has its date, and is local unless it has an offset. Give each entry an id that its program has never used, and **retry with the same id and arguments.** The exit code is 0 if the entry is recorded (even as a held landing), 1 if it's refused or the command failed, 2 for a mistake in the command, and 3 if it may or may not be recorded. Treat any other code like 3: a client that can't print, for one, exits with 101 or 141 after its entry is recorded. The client tries for up to ten seconds. `sheet` exits with 4 while a flight is open or a landing is held.
 
@@ -49,10 +51,17 @@ A program can also write a line of JSON to `$LOGBOOK_DIR/socket`, and read one b
 {"status":"recorded","entry":1,"program":"screen","is_repeat":false,"state":"open","message":"K8's flight 1 is open"}
 ```
 
+A tow's action is `{"type":"tow","glider":"K8","at":"2027-01-05T10:01:00Z","tug":"G-TUG","height":2000}`, with an optional `pilot`. Earlier versions can't open a logbook once this one has recorded a tow or a correction in it.
+
+## When a tow joins a takeoff
+A tow fits a takeoff of the same glider if they're at most 3 minutes apart, no landing of that glider is at either time or between them, they don't name different pilots, and no person has paired the tow. They join if neither fits any other, so a later entry can make or undo a join.
+
+A joined pair is one flight, with the takeoff's number, time and sender, and the tow's pilot if the takeoff names none. A tow that joins nothing may be a launch that the screen missed, so it's a flight of its own, and counts as a takeoff below.
+
 ## When a landing goes to a person
 A landing closes a flight by itself only if it comes straight after that glider's takeoff, within 12 hours, and no other takeoff or landing could be part of that flight. It's also held if it's within 5 minutes of the glider's last landing, is dated over 2 minutes ahead, names another pilot, or arrived before its takeoff did. The flight stays open meanwhile. An entry that arrives later and casts doubt on a match reopens that flight.
 
-An attended program stands for a person. A correction from any other program is refused if, after it, any flight would be closed by a landing that doesn't close that flight now. Its other corrections go in, even one that reopens a flight. A new takeoff or landing counts from any program, even a late one that fills a gap and so clears a doubt.
+An attended program stands for a person. A correction from any other program is refused if, after it, any flight would be closed by a landing that doesn't close that flight now, or there would be a new join. Its other corrections go in, even one that reopens a flight. A new takeoff, tow or landing counts from any program, even a late one that fills a gap and so clears a doubt.
 
 ## What's proved
 **Who gets in**
@@ -63,7 +72,7 @@ An attended program stands for a person. A correction from any other program is 
 - An entry is stamped with that program's name, and with whether it's attended. A connection keeps its own stamp, and one that wasn't identified gets nothing in.
 
 **What's kept**
-- No two entries have the same program and id, and a retry gets the first one's number. The book never refuses a takeoff or a landing that has a new id.
+- No two entries have the same program and id, and a retry gets the first one's number. The book never refuses a takeoff, a tow or a landing that has a new id.
 - An entry is the request that was read from the sender's line, with the time on the daemon's clock.
 - A new entry is acknowledged only after the write-ahead log has accepted it, and a request that's refused adds nothing to it. Keeping an entry from then on is the job of that library.
 - The book changes only when the log accepts a record, and replaying that record makes the identical change. So the same records in the same order give the same book, with the same matches. That the log hands them all back is only tested.
@@ -72,20 +81,26 @@ An attended program stands for a person. A correction from any other program is 
 
 **Which flights are closed**
 - A flight is closed exactly when a person has paired it, or when a landing leaves no doubt, as described above, and neither half is left over from a pairing. Every other landing is held. One landing never closes two flights, or another glider's.
-- A takeoff or a landing stands until a person withdraws it. A correction changes only what it names, and undoes that entry's pairing.
-- A program that isn't attended can't remove a takeoff or a landing, move it to another glider, or pair it.
-- A new correction from a program that isn't attended never makes a new match between a takeoff and a landing, for any glider.
+- A takeoff, a tow or a landing stands until a person withdraws it. A correction changes only what it names, and undoes that entry's pairing unless it names only a tug or a height.
+- A program that isn't attended can't remove a takeoff, a tow or a landing, move it to another glider, or pair it.
+- A new correction from a program that isn't attended never makes a new join, or a new match between a flight and a landing, for any glider.
 - A reply's `state` is `landed` only if the flight is closed.
+
+**Tows**
+- A tow and a takeoff join exactly as described above. Comparing the pilots' names is the job of a library.
+- Each tow that isn't withdrawn is in exactly one flight, which is its own glider's, and no landing earlier than the tow closes that flight. A flight has room for only one tow.
 
 **The sheet**
 - Every open flight and every held landing has a row with its number and its glider, under its heading, on any day's sheet. Laying out those rows is the job of a library.
-- `sheet` prints all of that, and exits with 4 exactly when there's such a flight or landing. It exits with 0 only if every takeoff in the logbook has its landing or was withdrawn by a person. A run that's killed or loses its output has another code, and these claims don't cover it.
+- `sheet` prints all of that, and exits with 4 exactly when there's such a flight or landing. It exits with 0 only if every takeoff and every tow in the logbook has its landing or was withdrawn by a person. A run that's killed or loses its output has another code, and these claims don't cover it.
 
 ## What's only tested
 - That the family does get in, reading and parsing /proc, and starting each program under its own name. A model kernel recycles numbers at every step, test/family.sh uses real processes, and slow/recycled.py has the real kernel recycle one.
 - Reading a request from its connection, which flight a reply is about, and the reasons that are given for a refusal or a held landing.
 - Surviving kills, power cuts and a full disk, in simulation, and real kills in test/crashes.py. A drawn test restarts the journal between entries, and compares the books.
+- The treasurer's list, including that it has each tow once, and the sheet's tables of tows.
+- That `pair` refuses a joined tow's number.
 - That a script's other corrections go in. A drawn test compares each with what it does when a person sends it.
-- That an older logbook's files open with every entry and the same sheet, even if a script's correction made a match in it. src/old_logbook holds one.
+- That an older logbook's files open with every entry and the same sheet, even if a script's correction made a match in it. src/old_logbook holds one, and src/old_takeoff a takeoff from before there were tows.
 - The command line and its times, and the rest of the sheet: its other columns, its flight times and sums, and that nothing is listed twice.
 - That nothing panics. Some indexes and sums are checked at run time, and a failed check ends the program.
