@@ -35,8 +35,8 @@ def wait_for(test, seconds=40):
         time.sleep(0.005)
 
 
-def request(id, kind, glider, at):
-    action = {"type": kind, "glider": glider, "at": time.strftime("%FT%TZ", time.gmtime(at))}
+def request(id, kind, glider, at, **more):
+    action = {"type": kind, "glider": glider, "at": time.strftime("%FT%TZ", time.gmtime(at)), **more}
     return json.dumps({"id": id, "action": action}).encode() + b"\n"
 
 
