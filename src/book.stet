@@ -696,7 +696,6 @@ proof fn each_glider_has_its_own(logbook: Book, glider: Glider) {
   claim every movement in logbook.joined(glider) { is_from(logbook, glider, movement) }
   claim has_each_tow_once(logbook.joined(glider))
 
-  has_its_entries(logbook, glider)
   joins.keeps_numbers_distinct(logbook.movements_of(glider))
   joins.makes_nothing_up(logbook.movements_of(glider))
   joins.hides_no_launch(logbook.movements_of(glider))
@@ -706,8 +705,6 @@ proof fn each_is_kept(logbook: Book, movement: Movement) {
   require logbook.movements.get(movement.number) == movement
   claim is_kept(logbook, movement)
 
-  has_its_entries(logbook, movement.glider)
-  prove logbook.movements_of(movement.glider).has(movement)
   joins.loses_nothing(logbook.movements_of(movement.glider))
 }
 

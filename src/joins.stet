@@ -197,7 +197,6 @@ pub proof fn keeps_numbers_distinct(all: [Movement]) {
   claim flights.has_distinct_numbers(folded(all))
 
   keeps_first_numbers(all, all.size)
-  prove all[..all.size] == all
 }
 
 proof fn keeps_first_numbers(all: [Movement], count: Int) {
@@ -208,18 +207,7 @@ proof fn keeps_first_numbers(all: [Movement], count: Int) {
     any i in 0..count { all[i].number == now.number }
   }
 
-  if count > 0 {
-    keeps_first_numbers(all, count - 1)
-    spec earlier = all[..count - 1].filter_map(one => what_stands(all, one))
-    spec so_far = all[..count].filter_map(one => what_stands(all, one))
-    if what_stands(all, all[count - 1]) is some(last) {
-      prove last.number == all[count - 1].number
-      prove so_far == earlier + [last]
-      prove every now in earlier { now.number != last.number }
-    } else {
-      prove so_far == earlier
-    }
-  }
+  if count > 0 { keeps_first_numbers(all, count - 1) }
 }
 
 pub proof fn loses_nothing(all: [Movement]) {
