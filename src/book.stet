@@ -489,7 +489,14 @@ fn match_glider(movements: Map<Int, Movement>, glider: Glider) -> Outcome {
 }
 
 fn join_glider(movements: Map<Int, Movement>, glider: Glider) -> List<Movement> {
-  joins.fold_in(movements.values().filter(movement => movement.glider == glider))
+  joins.fold_in(of_glider(movements, glider))
+}
+
+// Every reply needs this, so it doesn't copy the other gliders' movements.
+fn of_glider(movements: Map<Int, Movement>, glider: Glider) -> List<Movement> {
+  claim identical(result, movements.values().filter(movement => movement.glider == glider))
+
+  movements.filter_map((_, movement) => if movement.glider == glider { movement } else { none })
 }
 
 pub spec fn Book.movements_of(self, glider: Glider) -> [Movement] {
