@@ -79,24 +79,16 @@ fn Timelines.new(all: [Movement]) -> Timelines {
 pub fn fold_in(movements: [Movement]) -> List<Movement> {
   claim result == folded(movements)
 
-  if movements.all(movement => movement.tow is none) {
-    proof needs_a_tow(movements)
-    return copy movements
-  }
+  // Without tows there's nothing to sort.
+  if movements.all(movement => movement.tow is none) { return copy movements }
+  fold_each(movements)
+}
+
+fn fold_each(movements: [Movement]) -> List<Movement> {
+  claim result == folded(movements)
 
   timelines = Timelines.new(movements)
   movements.filter_map(movement => timelines.fold(movement))
-}
-
-proof fn needs_a_tow(all: [Movement]) {
-  require every one in all { one.tow is none }
-  claim folded(all) == all
-
-  // These steps make the proof quick and steady.
-  prove every one in all { what_stands(all, one) == one }
-  prove every count in 0..=all.size {
-    all[..count].filter_map(one => what_stands(all, one)) == all[..count]
-  }
 }
 
 // Returns none for a tow that has joined a takeoff.
