@@ -1,8 +1,8 @@
 # Notes
 
 ## Open questions
-- May a tow join a takeoff once a person's pairing of it has been undone from the other side, because the landing was corrected, withdrawn or paired again? Today it may not, until its own time, pilot or glider is corrected. It stays on the sheet as an open flight, like any half that's left over from a pairing.
-- Should `tows` guard against spreadsheet formulas? It prints a pilot's name as it was sent, so a spreadsheet would run one that begins with `=`.
+- Should the form be able to withdraw a tow that is an open flight of its own? The ticket lets a program withdraw any tow that it sent, but that tow may be the only record of a glider that's still up, so rule 6 wins and the withdrawal is refused. This is what happens when the tow pilot picks a glider that never took off, or sends a tow twice. The wrong tow is then billed, and is on the sheet as unaccounted for, until a person withdraws it.
+- Should it be able to withdraw a tow if that would close a flight, or join another tow to a takeoff? That's refused too, since it would settle a doubt with no person, as rules 5 and 7 forbid a correction to do.
 
 ## Rules that must always hold
 1. Only a program that the daemon launched, or a descendant of one, gets an entry in, and the entry names that program. Anyone else is told why not.
@@ -11,14 +11,17 @@
 4. An entry appears once, however often it's sent.
 5. A glider is only marked as home by a landing that can't belong to another flight, or by a person.
 6. A flight with no landing, and a landing with no flight, stay on the sheet until somebody deals with them.
-7. A correction from a program that isn't attended never makes a new join between a tow and a takeoff, or a new match between a flight and a landing.
+7. A correction or a withdrawal from a program that isn't attended never makes a new join between a tow and a takeoff, or a new match between a flight and a landing.
 8. An entry that an earlier version acknowledged is still there, even if it would be refused today.
 9. A tow never hides a launch. Each tow that isn't withdrawn is in exactly one flight, and no landing earlier than the tow closes that flight.
 10. No flight has two tows, and the treasurer's list has each tow once.
+11. A program that isn't attended never removes a takeoff, a landing or another program's tow.
+12. A withdrawal that was acknowledged survives a crash and appears once, and its tow is never billed.
 
 ## Other rules
-- An attended program stands for a person. Only such a program may pair, withdraw, change a glider, or settle a doubt by a correction.
+- An attended program stands for a person. Only such a program may pair, change a glider, settle a doubt by a correction or a withdrawal, or withdraw a takeoff, a landing or another program's tow.
 - Any other program's correction is refused if, after it, any flight would be closed by a landing that doesn't close that flight now, or any tow would be joined to a takeoff that it isn't joined to now. Nothing is recorded, and the id stays free. Its other corrections go in, even one that reopens a flight, and a retry of a recorded one gets its number.
+- Such a program may withdraw its own tow, which is one whose entry is stamped with its name, whoever has corrected it since. That's refused in the same way if it would make a new match or join, or if the tow is an open flight of its own. If the tow is a closed flight of its own, even one that a person paired, the withdrawal goes in and leaves its landing held.
 - New takeoffs, tows and landings count the same from any program, even a late one that fills a gap and so clears a doubt, or makes a join.
 - A tow fits a takeoff of the same glider if they're at most 3 minutes apart, no landing of that glider is at either time or between them, they don't name different pilots, and no person has paired the tow. They join if neither fits any other, going by the entries as they now stand.
 - A joined pair is one flight, with the takeoff's number, time and sender, and the tow's pilot if the takeoff names none. So a landing that arrived before the takeoff did is held, even if it had closed the tow's own flight. `pair` refuses a joined tow's number.
@@ -38,9 +41,9 @@
 - A well-formed takeoff, tow or landing is never refused for looking odd, such as a takeoff in the future.
 - A takeoff and a landing at the same instant go to a person.
 - A person can't pair two gliders, a landing that's before its takeoff, or one that's still to come.
-- A correction undoes its entry's pairing, unless it names only a tug or a height, and a new pairing replaces an old one. The half that's left behind is only matched again by a person, or after a correction of its time, pilot or glider.
+- A correction undoes its entry's pairing, unless it names only a tug or a height, and a new pairing replaces an old one. The half that's left behind is only matched again by a person, or after a correction of its time, pilot or glider. Until then, a tow that's left behind joins nothing either.
 - A withdrawal can't be undone. Send the entry again, with a new id.
 - Open flights and held landings are on every day's sheet. Flight times belong to the local day of the takeoff, and each is rounded to the nearest minute before it's added up.
-- A tow belongs to its flight's day, on the sheet and in the treasurer's list. A change to it is on that day's sheet, as well as those of the day it was made and the day the tow was first logged for.
-- The lines of `tows` end with a line feed alone.
+- A tow belongs to its flight's day, on the sheet and in the treasurer's list. A change to it is on that day's sheet, as well as those of the day it was made and the day the tow was first logged for. A withdrawn tow has no flight, so its changes are only on those two.
+- The lines of `tows` end with a line feed alone. A pilot's name is printed as it was sent, since the treasurer's scripts go by it.
 - A damaged logbook stops the daemon from starting, and `sheet` and `tows` exit with 1. If the file ends in part of an entry, the next daemon logs that, and keeps the part in entries.torn.
