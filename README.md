@@ -40,6 +40,8 @@ Mark a program `"attended": true` if a person operates it, and `"keep_running": 
 
 `sheet`, `tows` and `entries` read the files, so they work in any terminal of the daemon's user, even while the daemon is down.
 
+`tows` prints a pilot's name as it was sent. **A spreadsheet may take a name that begins with `=`, `+`, `-` or `@` for a formula, and run it,** so import that column as text.
+
 A TIME has its date, and is local unless it has an offset. Give each entry an id that its program has never used, and **retry with the same id and arguments.** The exit code is 0 if the entry is recorded (even as a held landing), 1 if it's refused or the command failed, 2 for a mistake in the command, and 3 if it may or may not be recorded. Treat any other code like 3: a client that can't print, for one, exits with 101 or 141 after its entry is recorded. The client tries for up to ten seconds. `sheet` exits with 4 while a flight is open or a landing is held.
 
 A refusal says nothing about an earlier run that got 3, or an earlier try that got no answer. After a crash, the old daemon's family is refused whatever it had saved. So look for the id in `entries` before you enter that flight under a new one.
