@@ -1,5 +1,5 @@
 // The logbook in memory. Entries are numbered from 1, and are never changed or removed.
-import ./entries { Action, Correction, Entry, Glider, Pairing, Report }
+import ./entries { Correction, Entry, Glider, Pairing, Report, Withdrawal }
 import ./flights { Aerotow, Flight, Kind, Movement, Outcome }
 import ./joins
 
@@ -11,6 +11,7 @@ pub type Refusal =
   | needs_a_person
   | makes_a_join
   | makes_a_match
+  | drops_an_open_flight
   | joined_tow(flight: Int)
   | impossible_pair(Mismatch)
 
@@ -29,11 +30,14 @@ pub Refusal is Shown {
       :nothing_to_change =>
         "a correction needs a glider, a time or a pilot, or a tow's tug or height"
       :not_a_tow(number) => "entry {number} isn't a tow, so it has no tug or height"
-      :needs_a_person => "only an attended program may pair, withdraw or change the glider"
+      :needs_a_person => "only an attended program may pair, change the glider, "
+        + "or withdraw a takeoff, a landing or another program's tow"
       :makes_a_join =>
         "a person has to make this correction, since it would join a tow to a takeoff"
       :joined_tow(flight) => "that tow is part of flight {flight}, so pair that flight instead"
       :makes_a_match => "a person has to make this correction, since it would close a flight"
+      :drops_an_open_flight =>
+        "a person has to withdraw this tow, since it's a flight of its own and has no landing"
       :impossible_pair(mismatch) => mismatch.reason
     }
   }
@@ -68,7 +72,7 @@ pub type Book {
     (movement.tow is not none) == (@entries[number - 1].request.action is :tow(_))
       and if movement.tow is some(tow) { tow.number == number and movement.kind is :takeoff }
   }
-  // A takeoff, a tow or a landing stands until a person withdraws it.
+  // A takeoff, a tow or a landing stands until a person withdraws it, or a tow's own program does.
   claim every i in 0..@entries.size {
     match @entries[i].request.action {
       :takeoff(_) | :tow(_) =>
@@ -99,10 +103,17 @@ spec fn has_same_id(one: Entry, other: Entry) -> Bool {
 
 pub spec fn is_withdrawn(all: [Entry], number: Int) -> Bool {
   any entry in all {
-    entry.sender.is_attended
-      and entry.request.action is :withdraw(withdrawal)
+    entry.request.action is :withdraw(withdrawal)
       and withdrawal.entry == number
+      and (entry.sender.is_attended or is_own_tow(all, number, entry.sender.program))
   }
+}
+
+// Whether the entry with this number is a tow, and is stamped with this program's name.
+spec fn is_own_tow(all: [Entry], number: Int, program: Str) -> Bool {
+  all.get(number - 1) is some(entry)
+    and entry.request.action is :tow(_)
+    and entry.sender.program == program
 }
 
 spec fn is_paired(all: [Entry], one: Int, other: Int) -> Bool {
@@ -141,9 +152,11 @@ pub fn Book.review(self, entry: Entry) -> Review {
   }
 
   if objection(@movements, entry) is some(refusal) { return :refused(refusal) }
-  if entry.request.action is :correct(correction)
+  if entry.request.action is :correct(Correction { entry: number, .. })
+        | :withdraw(Withdrawal { entry: number, .. })
       and not entry.sender.is_attended
-      and settles_a_doubt(@movements, correction, entry.received) is some(refusal) {
+      and settles_a_doubt(@movements, @movements_after(entry), @movements[number].glider)
+        is some(refusal) {
     return :refused(refusal)
   }
 
@@ -158,9 +171,7 @@ pub fn Book.review(self, entry: Entry) -> Review {
 // Saved entries are held to these rules too, so a stricter one belongs in `review`.
 // A takeoff, a tow or a landing is never refused, however odd it looks. It goes on the sheet.
 fn objection(movements: Map<Int, Movement>, entry: Entry) -> Refusal? {
-  if needs_a_person(entry.request.action) and not entry.sender.is_attended {
-    return :needs_a_person
-  }
+  if needs_a_person(movements, entry) and not entry.sender.is_attended { return :needs_a_person }
 
   match entry.request.action {
     :takeoff(_) | :tow(_) | :landing(_) => none
@@ -182,44 +193,32 @@ fn objection(movements: Map<Int, Movement>, entry: Entry) -> Refusal? {
 }
 
 // These can take a glider off the list of those that are missing, with no certain landing.
-fn needs_a_person(action: Action) -> Bool {
-  match action {
+fn needs_a_person(movements: Map<Int, Movement>, entry: Entry) -> Bool {
+  match entry.request.action {
     :takeoff(_) | :tow(_) | :landing(_) => false
     :correct(correction) => correction.glider is not none
-    :withdraw(_) | :pair(_) => true
+    :withdraw(withdrawal) => movements.get(withdrawal.entry) is some(movement)
+      and movement.tow?.program != entry.sender.program
+    :pair(_) => true
   }
 }
 
-// Objects to a join or a match that isn't there now. That needn't be in the corrected entry's own
-// flight, so this goes over all of the glider's movements again.
+// Objects to a join or a match that isn't there now, and to the loss of an open flight. That
+// needn't be in the changed entry's own flight, so this goes over all of its glider's movements
+// again.
 fn settles_a_doubt(
-  movements: Map<Int, Movement>,
-  correction: Correction,
-  received: Moment,
+  before: Map<Int, Movement>,
+  after: Map<Int, Movement>,
+  glider: Glider,
 ) -> Refusal? {
-  require movements.has(correction.entry) and correction.glider is none
-  claim if result is some(refusal) { refusal is :makes_a_join | :makes_a_match }
-  claim result is not none or every any_glider: Glider {
-    joins.has_no_new_join(
-      join_glider(movements, any_glider),
-      join_glider(corrected(movements, correction, received), any_glider),
-    )
-  }
+  joined_before = join_glider(before, glider)
+  joined_after = join_glider(after, glider)
+  if joins.gains_a_join(joined_before, joined_after) { return :makes_a_join }
 
-  claim result is not none or every any_glider: Glider {
-    flights.has_no_new_match(
-      match_glider(movements, any_glider),
-      match_glider(corrected(movements, correction, received), any_glider),
-    )
-  }
-
-  glider = movements[correction.entry].glider
-  after = corrected(movements, correction, received)
-  proof other_gliders_are_unchanged(movements.values(), after.values(), glider)
-  was = join_glider(movements, glider)
-  now = join_glider(after, glider)
-  if joins.gains_a_join(was, now) { return :makes_a_join }
-  if flights.gains_a_match(flights.match_up(was), flights.match_up(now)) { return :makes_a_match }
+  was = flights.match_up(joined_before)
+  now = flights.match_up(joined_after)
+  if flights.gains_a_match(was, now) { return :makes_a_match }
+  if flights.loses_an_open_flight(was, now) { return :drops_an_open_flight }
   none
 }
 
@@ -232,28 +231,11 @@ fn joined_flight(movements: Map<Int, Movement>, number: Int) -> Int? {
   joined.first_where(takeoff => takeoff.number != number and takeoff.stands_for(number))?.number
 }
 
-fn corrected(
-  take movements: Map<Int, Movement>,
-  correction: Correction,
-  received: Moment,
-) -> Map<Int, Movement> {
-  correct(edit movements[correction.entry], correction, received)
+// What the movements would be if the entry were added.
+fn Book.movements_after(self, entry: Entry) -> Map<Int, Movement> {
+  var movements = copy @movements
+  apply(edit movements, entry, @entries.size + 1)
   movements
-}
-
-proof fn other_gliders_are_unchanged(before: [Movement], after: [Movement], glider: Glider) {
-  require before.size == after.size
-  require every i in 0..before.size {
-    before[i] == after[i] or before[i].glider == after[i].glider == glider
-  }
-
-  claim every other: Glider {
-    other == glider
-      or identical(
-        before.filter(movement => movement.glider == other),
-        after.filter(movement => movement.glider == other),
-      )
-  }
 }
 
 // A person may overrule a doubt, but not pair what can't be one flight.
@@ -341,13 +323,17 @@ pub fn Book.add(edit self, take entry: Entry) -> Int {
   claim @entries == old @entries + [old entry] and result == @entries.size
   claim has_effect(old entry, result, old @movements, @movements)
 
-  // The harm: a script can't make a takeoff vanish, move it to another glider or pair it.
+  // The harm: a script can't move anything to another glider or pair it, and all that it can make
+  // vanish is a tow that it sent.
   claim if not (old entry).sender.is_attended {
     every number, was in old @movements {
-      @movements.get(number) is some(now)
-        and now.kind == was.kind
-        and now.glider == was.glider
-        and (now.paired_with is none or now.paired_with == was.paired_with)
+      if @movements.get(number) is some(now) {
+        now.kind == was.kind
+          and now.glider == was.glider
+          and (now.paired_with is none or now.paired_with == was.paired_with)
+      } else {
+        is_own_tow(old @entries, number, (old entry).sender.program)
+      }
     }
   }
 
@@ -388,7 +374,8 @@ spec fn Book.could_have_taken(self, entry: Entry) -> Bool {
       } else {
         is_person
       }
-    :withdraw(withdrawal) => is_person and @movements.has(withdrawal.entry)
+    :withdraw(withdrawal) => @movements.has(withdrawal.entry)
+      and (is_person or is_own_tow(@entries, withdrawal.entry, entry.sender.program))
     :pair(pairing) => is_person
       and @movements.get(pairing.takeoff) is some(takeoff)
       and @movements.get(pairing.landing) is some(landing)
@@ -406,7 +393,7 @@ pub fn Book.restore(edit self, take entry: Entry) -> Bool {
   claim result == (old self).could_have_taken(old entry)
   claim result
     == ((old self).review(old entry) is :fresh
-      | :refused(:makes_a_join | :makes_a_match | :joined_tow(_)))
+      | :refused(:makes_a_join | :makes_a_match | :drops_an_open_flight | :joined_tow(_)))
   claim @entries == if result { old @entries + [old entry] } else { old @entries }
 
   if @positions.has(identity(entry)) or objection(@movements, entry) is not none { return false }

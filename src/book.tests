@@ -1,4 +1,4 @@
-import ./entries { Sender }
+import ./entries { Action, Sender }
 import ./samples { at, book_of, correction, entry, landing, pair, takeoff, tow, withdrawal }
 
 fn open_flights(actions: [Action]) -> List<Int> {

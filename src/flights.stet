@@ -300,3 +300,10 @@ pub fn gains_a_match(before: Outcome, after: Outcome) -> Bool {
     flight.landing is not none and not known.has((flight.takeoff.number, flight.landing?.number))
   })
 }
+
+pub fn loses_an_open_flight(before: Outcome, after: Outcome) -> Bool {
+  still_open = Set.of(
+    after.flights.filter(flight => flight.landing is none).map(flight => flight.takeoff.number)
+  )
+  before.flights.any(flight => flight.landing is none and not still_open.has(flight.takeoff.number))
+}

@@ -705,3 +705,114 @@ test "there's no list for bad dates, or from the wrong folder" {
       .starts_with("1 logbook: the logbook in")
   })
 }
+
+fn entry_count() -> Int { run_command("entries").stdout.lines().size }
+
+test "the form withdraws its own tow, and that outlasts the daemon" {
+  with_daemon(() => {
+    _ = seen("takeoff", "10:00", "--pilot Ann")
+    _ = tow_at("10:01", "a")
+    _ = seen("landing", "10:45")
+    withdrawal = `withdraw 2 --id b --reason "winch launch"`
+    expect form(withdrawal) == "0 entry 4 recorded: entry 2 is withdrawn"
+    expect rows_under("Flights") == ["1 K8 Ann 10:00 screen 10:45 3 screen 0:45"]
+    expect run_command("sheet 2027-01-05").exit_code == 0
+    expect rows_under("Tows") == [] and billed() == []
+    expect rows_under("Changes")
+      == ["4 2027-03-01 09:00 form withdrew tow 2 (K8 at 10:01): winch launch"]
+
+    main_host().kill()
+    main_host().start()
+    expect form(withdrawal) == "0 entry 4 was already recorded: entry 2 is withdrawn"
+    expect exchange([
+      `{"id":"b","action":{"type":"withdraw","entry":2,"reason":"winch launch"}}`,
+      "\n",
+    ]).contains(`"entry":4,"program":"form","is_repeat":true,"state":"withdrawn"`)
+    expect tow_at("10:01", "a") == "0 entry 2 was already recorded: entry 2 is withdrawn"
+    expect form("withdraw 2 --id c --reason again")
+      == "1 logbook: refused: entry 2 isn't a takeoff or a landing, or was withdrawn"
+    expect billed() == [] and entry_count() == 4
+  })
+}
+
+test "the form takes back the wrong glider's tow, and sends the right one" {
+  with_daemon(() => {
+    _ = seen("takeoff", "10:00")
+    _ = screen("takeoff K13 2027-01-05T10:01 --id a")
+    _ = tow_at("10:01", "a")
+    expect form("withdraw 3 --id b --reason K13") == "0 entry 4 recorded: entry 3 is withdrawn"
+    expect form("tow K13 2027-01-05T10:01 --tug G-TUG --height 2000 --id c")
+      == "0 entry 5 recorded: K13's flight 2 is open"
+    expect open_numbers() == ["1", "2"]
+    expect billed() == ["2027-01-05,10:01,5,2,K13,,G-TUG,2000,open"]
+  })
+}
+
+const attended_only = "1 logbook: refused: only an attended program may pair, change the glider, "
+  + "or withdraw a takeoff, a landing or another program's tow"
+
+test "the form can't withdraw even its own takeoff or landing, or change its tow's glider" {
+  with_daemon(() => {
+    _ = form("takeoff K8 2027-01-05T10:00 --id a")
+    _ = tow_at("10:01", "b")
+    _ = form("landing K8 2027-01-05T10:45 --id c")
+    expect form("withdraw 1 --id d --reason typo") == attended_only
+    expect form("withdraw 3 --id d --reason typo") == attended_only
+    expect form("correct 2 --id d --glider K13 --reason typo") == attended_only
+    expect form("pair 1 3 --id d") == attended_only
+    expect entry_count() == 3
+    expect screen("withdraw 2 --id d --reason typo") == "0 entry 4 recorded: entry 2 is withdrawn"
+  })
+}
+
+test "the form can't withdraw a tow that's the only news of a glider in the air" {
+  with_daemon(() => {
+    _ = tow_at("10:01", "a")
+    withdrawal = "withdraw 1 --id b --reason typo"
+    expect form(withdrawal)
+      == "1 logbook: refused: a person has to withdraw this tow, since it's a flight of its own and has no landing"
+    expect open_numbers() == ["1"] and entry_count() == 1
+
+    // Once a takeoff keeps the glider on the sheet, it goes in under the same id.
+    _ = seen("takeoff", "10:00")
+    expect form(withdrawal) == "0 entry 3 recorded: entry 1 is withdrawn"
+    expect open_numbers() == ["2"] and billed() == []
+  })
+}
+
+test "the form can't mark a glider as home by withdrawing the tow that names its pilot" {
+  with_daemon(() => {
+    _ = seen("takeoff", "10:00")
+    _ = form("tow K8 2027-01-05T10:01 --tug G-TUG --height 2000 --id a --pilot Ann")
+    expect seen("landing", "10:45", "--pilot Bob").contains("HELD")
+    withdrawal = "withdraw 2 --id b --reason typo"
+    expect form(withdrawal) == "{left_to_a_person}, since it would close a flight"
+    expect open_numbers() == ["1"] and entry_count() == 3
+
+    expect screen(withdrawal) == "0 entry 4 recorded: entry 2 is withdrawn"
+    expect open_numbers() == []
+  })
+}
+
+test "the form can't make a join by withdrawing a second tow" {
+  with_daemon(() => {
+    _ = seen("takeoff", "10:00")
+    _ = tow_at("10:00", "a")
+    _ = tow_at("10:01", "b")
+    expect form("withdraw 3 --id c --reason twice")
+      == "{left_to_a_person}, since it would join a tow to a takeoff"
+    expect open_numbers() == ["1", "2", "3"]
+  })
+}
+
+test "withdrawing a tow that has landed by itself leaves its landing for a person" {
+  is_paired = each(false, true)
+  with_daemon(() => {
+    _ = tow_at("10:01", "a")
+    _ = seen("landing", "10:45")
+    if is_paired { expect screen("pair 1 2 --id b").starts_with("0 ") }
+    expect form("withdraw 1 --id b --reason typo").ends_with("recorded: entry 1 is withdrawn")
+    expect rows_under("LANDINGS").map(row => copy row[..4]) == ["2 K8"] and billed() == []
+    expect run_command("sheet 2027-01-05").exit_code == 4
+  })
+}

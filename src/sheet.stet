@@ -51,7 +51,7 @@ pub fn render(logbook: Book, day: Day) -> Sheet {
   }
 
   // The harm: unless the sheet asks for attention, every takeoff or tow that was ever acknowledged
-  // has a landing that ends it, or a person has withdrawn it.
+  // has a landing that ends it, or was withdrawn by a person or by the tow's own program.
   claim every i, entry in logbook.entries {
     if entry.request.action is :takeoff(_) | :tow(_) and not result.needs_attention {
       book.is_withdrawn(logbook.entries, i + 1) or any flight in logbook.outcome().flights {
