@@ -210,9 +210,49 @@ fn report(slot: Slot, pilot: Pilot?) -> Report {
   Report { glider: "K8", at: at(slot.hour, slot.minute), pilot: pilot.map(one => "{one.name}") }
 }
 
+// Tries withdrawing every entry, and compares each with what it does when a person sends it. The
+// screen sent them all, and is no longer attended.
+fn check_withdrawals_by_script(logbook: Book) {
+  for i, target in logbook.entries {
+    number = i + 1
+    by_sender = logbook.review(entry("new", withdrawal(number), is_attended: false))
+    by_other = logbook.review(entry("new", withdrawal(number), "treasurer", is_attended: false))
+    if not logbook.movements.has(number) {
+      expect by_sender == :refused(:no_such_movement(number)) and by_other == by_sender
+      continue
+    }
+
+    expect by_other == :refused(:needs_a_person)
+    var withdrawn = copy logbook
+    _ = withdrawn.add(entry("new", withdrawal(number)))
+    if target.request.action is not :tow(_) {
+      expect by_sender == :refused(:needs_a_person)
+    } else if joined(withdrawn).any(found => not joined(logbook).has(found)) {
+      expect by_sender == :refused(:makes_a_join)
+    } else if matches(withdrawn).any(found => not matches(logbook).has(found)) {
+      expect by_sender == :refused(:makes_a_match)
+    } else if logbook.outcome().flights
+        .any(flight => flight.takeoff.number == number and flight.landing is none) {
+      expect by_sender == :refused(:drops_an_open_flight)
+    } else {
+      expect by_sender == :fresh
+    }
+  }
+}
+
 test "a script's correction is refused exactly when it would make a join or a match" (
   steps: Steps,
 ) {
+  after_each(steps, check_corrections_by_script)
+}
+
+test "a script withdraws only its own tow, and only if that leaves every doubt for a person" (
+  steps: Steps,
+) {
+  after_each(steps, check_withdrawals_by_script)
+}
+
+fn after_each(steps: Steps, check: fn(Book)) {
   var logbook = Book.new()
   for i, step in steps {
     next = entry("id-{i}", match step {
@@ -225,7 +265,7 @@ test "a script's correction is refused exactly when it would make a join or a ma
     })
 
     if logbook.review(next) is :fresh { _ = logbook.add(next) }
-    check_corrections_by_script(logbook)
+    check(logbook)
   }
 }
 
@@ -273,6 +313,30 @@ test "a script may undo a join, unless that closes a flight" {
   expect logbook.review(entry("a", correction(2, time: at(12, 0)), is_attended: false)) == :fresh
   expect logbook.review(entry("a", correction(1, time: at(12, 0)), is_attended: false))
     == :refused(:makes_a_match)
+}
+
+test "withdrawing a tow that has landed can still settle another flight's doubt" {
+  // A person gave the tow a landing of its own, but it still casts doubt on the next flight's.
+  paired: List<Action> = [
+    tow("K8", at(9, 0)),
+    landing("K8", at(22, 30)),
+    pair(1, 2),
+    takeoff("K8", at(10, 0)),
+    landing("K8", at(11, 0)),
+  ]
+
+  // The landing is too late for the takeoff, so it closes the second of the two tows that fit it.
+  doubled: List<Action> = [
+    tow("K8", at(10, 2)),
+    landing("K8", at(22, 1)),
+    takeoff("K8", at(10, 0)),
+    tow("K8", at(10, 0)),
+  ]
+  (day, refusal) = each((paired, Refusal.makes_a_match), (doubled, Refusal.makes_a_join))
+  logbook = book_of(day)
+  expect matches(logbook) == [(1, 2)]
+  expect logbook.review(entry("a", withdrawal(1), is_attended: false)) == :refused(refusal)
+  check_withdrawals_by_script(logbook)
 }
 
 test "a saved entry is restored unless it's a double, or no version would have taken it" {

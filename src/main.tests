@@ -816,3 +816,59 @@ test "withdrawing a tow that has landed by itself leaves its landing for a perso
     expect run_command("sheet 2027-01-05").exit_code == 4
   })
 }
+
+// The last version in which only a person withdrew wrote these files. They hold the three entries
+// that the test below otherwise sends.
+const old_tow = embed "old_tow/"
+
+test "a tow is its sender's, whoever has corrected it and whichever version logged it" {
+  is_old = each(false, true)
+  with_daemon(() => {
+    if is_old {
+      main_host().kill()
+      for (name, contents) in old_tow { write_file("club/{name}", contents) }
+      main_host().start()
+    } else {
+      _ = seen("takeoff", "10:00")
+      _ = tow_at("10:01", "a")
+      _ = treasurer("correct 2 --height 2500 --id b --reason barograph")
+    }
+
+    withdrawal = "withdraw 2 --id c --reason typo"
+    expect treasurer(withdrawal) == attended_only
+    expect billed() == ["2027-01-05,10:00,2,1,K8,,G-TUG,2500,open"]
+    expect form(withdrawal) == "0 entry 4 recorded: entry 2 is withdrawn"
+    expect open_numbers() == ["1"] and billed() == []
+    expect seen("landing", "10:45") == "0 entry 5 recorded: K8's flight 1 has landed"
+  })
+}
+
+test "of several withdrawals of one tow at once, one is recorded" {
+  with_daemon(() => {
+    _ = seen("takeoff", "10:00")
+    _ = tow_at("10:01", "a")
+    replies = simulate(only: [], () => {
+      tasks.map_index(3, i => form("withdraw 2 --id try-{i} --reason typo"))
+    })
+
+    expect replies.count(reply => reply == "0 entry 3 recorded: entry 2 is withdrawn") == 1
+    expect replies.count(reply => reply.starts_with("1 logbook: refused: entry 2 isn't")) == 2
+    expect entry_count() == 3 and open_numbers() == ["1"]
+  })
+}
+
+test "whatever fails, an acknowledged withdrawal is kept once, and its tow isn't billed" {
+  set_time_limit(120s)
+  with_daemon(() => {
+    _ = seen("takeoff", "10:00")
+    _ = tow_at("10:01", "a")
+    withdrawal = "withdraw 2 --id b --reason typo"
+    code = simulate(() => run_command(withdrawal).exit_code)
+    wait(1s)
+    if code == 0 { expect times_listed("b") == 1 and billed() == [] }
+    expect form(withdrawal).starts_with("0 entry 3 ")
+
+    main_host().power_loss()
+    expect times_listed("b") == 1 and billed() == []
+  })
+}
