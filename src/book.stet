@@ -72,6 +72,15 @@ pub type Book {
     (movement.tow is not none) == (@entries[number - 1].request.action is :tow(_))
       and if movement.tow is some(tow) { tow.number == number and movement.kind is :takeoff }
   }
+  claim every number, movement in @movements {
+    if movement.tow is some(tow) { tow.program == @entries[number - 1].sender.program }
+  }
+  // What's withdrawn never comes back.
+  claim every entry in @entries {
+    if entry.request.action is :withdraw(withdrawal) {
+      withdrawal.entry <= @entries.size and not @movements.has(withdrawal.entry)
+    }
+  }
   // A takeoff, a tow or a landing stands until a person withdraws it, or a tow's own program does.
   claim every i in 0..@entries.size {
     match @entries[i].request.action {
@@ -146,6 +155,15 @@ pub fn Book.review(self, entry: Entry) -> Review {
     result is :fresh
   }
 
+  // A program may withdraw its own tow, unless that settles something that's for a person.
+  claim if entry.request.action is :withdraw(withdrawal)
+      and is_own_tow(@entries, withdrawal.entry, entry.sender.program)
+      and @movements.get(withdrawal.entry) is some(tow)
+      and (every earlier in @entries { not has_same_id(earlier, entry) })
+      and settles_nothing(@movements, @movements_after(entry), tow.glider) {
+    result is :fresh
+  }
+
   if @positions.get(identity(entry)) is some(position) {
     if @entries[position].request == entry.request { return :repeat(position + 1) }
     return :refused(:id_taken(position + 1))
@@ -203,6 +221,17 @@ fn needs_a_person(movements: Map<Int, Movement>, entry: Entry) -> Bool {
   }
 }
 
+// Whether the glider has no new join and no new match, and each of its open flights is still open.
+spec fn settles_nothing(
+  before: Map<Int, Movement>,
+  after: Map<Int, Movement>,
+  glider: Glider,
+) -> Bool {
+  joins.has_no_new_join(join_glider(before, glider), join_glider(after, glider))
+    and flights.has_no_new_match(match_glider(before, glider), match_glider(after, glider))
+    and flights.keeps_open_flights(match_glider(before, glider), match_glider(after, glider))
+}
+
 // Objects to a join or a match that isn't there now, and to the loss of an open flight. That
 // needn't be in the changed entry's own flight, so this goes over all of its glider's movements
 // again.
@@ -211,6 +240,12 @@ fn settles_a_doubt(
   after: Map<Int, Movement>,
   glider: Glider,
 ) -> Refusal? {
+  claim if result is some(refusal) {
+    refusal is :makes_a_join | :makes_a_match | :drops_an_open_flight
+  }
+
+  claim (result is none) == settles_nothing(before, after, glider)
+
   joined_before = join_glider(before, glider)
   joined_after = join_glider(after, glider)
   if joins.gains_a_join(joined_before, joined_after) { return :makes_a_join }
@@ -236,6 +271,28 @@ fn Book.movements_after(self, entry: Entry) -> Map<Int, Movement> {
   var movements = copy @movements
   apply(edit movements, entry, @entries.size + 1)
   movements
+}
+
+spec fn is_untouched(before: Book, after: Book, glider: Glider) -> Bool {
+  every number: Int {
+    after.movements.get(number) == before.movements.get(number)
+      or (after.movements.get(number)?.glider != glider
+        and before.movements.get(number)?.glider != glider)
+  }
+}
+
+// A withdrawal reorders the other gliders' movements, but that changes nothing for them.
+proof fn order_settles_nothing(before: Book, after: Book, glider: Glider) {
+  require is_untouched(before, after, glider)
+  claim settles_nothing(before.movements, after.movements, glider)
+
+  has_its_entries(before, glider)
+  has_its_entries(after, glider)
+  prove flights.has_same_members(before.movements_of(glider), after.movements_of(glider))
+  joins.order_is_ignored(before.movements_of(glider), after.movements_of(glider))
+  each_glider_has_its_own(before, glider)
+  each_glider_has_its_own(after, glider)
+  flights.order_is_ignored(before.joined(glider), after.joined(glider))
 }
 
 // A person may overrule a doubt, but not pair what can't be one flight.
@@ -337,24 +394,32 @@ pub fn Book.add(edit self, take entry: Entry) -> Int {
     }
   }
 
-  // Nor can its correction join a tow to a takeoff.
-  claim if (old entry).request.action is :correct(_) and not (old entry).sender.is_attended {
-    every glider: Glider {
-      joins.has_no_new_join(join_glider(old @movements, glider), join_glider(@movements, glider))
-    }
+  // Nor can its correction or withdrawal join a tow to a takeoff, match a landing to a flight, or
+  // take an open flight off the sheet.
+  claim if (old entry).request.action is :correct(_) | :withdraw(_)
+      and not (old entry).sender.is_attended {
+    every glider: Glider { settles_nothing(old @movements, @movements, glider) }
   }
 
-  // Or match a landing to a flight.
-  claim if (old entry).request.action is :correct(_) and not (old entry).sender.is_attended {
-    every glider: Glider {
-      flights.has_no_new_match(
-        match_glider(old @movements, glider),
-        match_glider(@movements, glider),
-      )
-    }
-  }
-
+  spec before = self
   @append(entry)
+  prove identical(@movements, before.movements_after(old entry))
+  prove if (old entry).request.action is :correct(Correction { entry: number, .. })
+        | :withdraw(Withdrawal { entry: number, .. })
+      and not (old entry).sender.is_attended {
+    before.movements.get(number) is some(changed)
+      and settles_nothing(before.movements, @movements, changed.glider)
+      and every glider: Glider {
+        glider == changed.glider or is_untouched(before, self, glider)
+      }
+  }
+
+  prove every glider: Glider {
+    if is_untouched(before, self, glider) { settles_nothing(before.movements, @movements, glider) }
+  } by {
+    order_settles_nothing(before, self, glider)
+  }
+
   @entries.size
 }
 
@@ -522,6 +587,13 @@ pub fn Book.outcome(self) -> Outcome {
         and tow.tow == kept
         and tow.glider == flight.takeoff.glider
         and if flight.landing is some(landing) { landing.at >= tow.at }
+    }
+  }
+
+  // Nor is a withdrawn tow in any flight, where the treasurer's list would find it.
+  claim every entry in @entries {
+    if entry.request.action is :withdraw(withdrawal) {
+      every flight in result.flights { flight.takeoff.tow?.number != withdrawal.entry }
     }
   }
 
@@ -728,5 +800,16 @@ pub proof fn no_glider_gains_a_match(before: Book, after: Book) {
     )
   } {
     flights.has_no_new_match(before.outcome(), after.outcome())
+  }
+}
+
+pub proof fn no_glider_loses_an_open_flight(before: Book, after: Book) {
+  claim if every glider: Glider {
+    flights.keeps_open_flights(
+      match_glider(before.movements, glider),
+      match_glider(after.movements, glider),
+    )
+  } {
+    flights.keeps_open_flights(before.outcome(), after.outcome())
   }
 }

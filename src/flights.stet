@@ -74,6 +74,17 @@ pub spec fn has_no_new_match(before: Outcome, after: Outcome) -> Bool {
   }
 }
 
+// Whether each flight that's open in `before` is still there in `after`, and still open.
+pub spec fn keeps_open_flights(before: Outcome, after: Outcome) -> Bool {
+  every was in before.flights {
+    if was.landing is none {
+      any now in after.flights {
+        now.takeoff.number == was.takeoff.number and now.landing is none
+      }
+    }
+  }
+}
+
 // The rule for a match that needs no person, in terms of all of the glider's movements.
 pub spec fn is_beyond_doubt(all: [Movement], takeoff: Movement, landing: Movement) -> Bool {
   takeoff.kind is :takeoff
@@ -130,6 +141,10 @@ pub spec fn has_distinct_numbers(all: [Movement]) -> Bool {
   every i in 0..all.size {
     every j in 0..all.size { i == j or all[i].number != all[j].number }
   }
+}
+
+pub spec fn has_same_members(one: [Movement], other: [Movement]) -> Bool {
+  (every movement in one { other.has(movement) }) and every movement in other { one.has(movement) }
 }
 
 // Matches the takeoffs and landings of one glider, which may be in any order.
@@ -231,6 +246,32 @@ pub fn match_up(movements: [Movement]) -> Outcome {
   outcome
 }
 
+pub proof fn order_is_ignored(one: [Movement], other: [Movement]) {
+  require has_same_members(one, other) and has_distinct_numbers(one) and has_distinct_numbers(other)
+  claim has_no_new_match(match_up(one), match_up(other))
+  claim keeps_open_flights(match_up(one), match_up(other))
+
+  prove every takeoff in one {
+    every landing in one {
+      ends_flight(one, takeoff, landing) == ends_flight(other, takeoff, landing)
+    }
+  }
+
+  prove every was in match_up(one).flights {
+    every now in match_up(other).flights {
+      if was.takeoff == now.takeoff { was.landing == now.landing }
+    }
+  }
+
+  prove every was in match_up(one).flights {
+    any now in match_up(other).flights { was.takeoff == now.takeoff }
+  }
+
+  prove every now in match_up(other).flights {
+    any was in match_up(one).flights { was.takeoff == now.takeoff }
+  }
+}
+
 // A landing that isn't held is some takeoff's landing.
 proof fn closes_a_flight(timeline: [Movement], position: Size) {
   require timeline.size <= 1 << 48
@@ -302,6 +343,8 @@ pub fn gains_a_match(before: Outcome, after: Outcome) -> Bool {
 }
 
 pub fn loses_an_open_flight(before: Outcome, after: Outcome) -> Bool {
+  claim result == not keeps_open_flights(before, after)
+
   still_open = Set.of(
     after.flights.filter(flight => flight.landing is none).map(flight => flight.takeoff.number)
   )

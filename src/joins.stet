@@ -200,6 +200,21 @@ pub proof fn makes_nothing_up(all: [Movement]) {
   }
 }
 
+pub proof fn order_is_ignored(one: [Movement], other: [Movement]) {
+  require flights.has_same_members(one, other)
+  claim flights.has_same_members(folded(one), folded(other))
+
+  prove every takeoff in one {
+    every tow in one { is_fit(one, takeoff, tow) == is_fit(other, takeoff, tow) }
+  }
+
+  prove every takeoff in one {
+    every tow in one { is_join(one, takeoff, tow) == is_join(other, takeoff, tow) }
+  }
+
+  prove every movement in one { what_stands(one, movement) == what_stands(other, movement) }
+}
+
 pub proof fn keeps_numbers_distinct(all: [Movement]) {
   require flights.has_distinct_numbers(all)
   claim flights.has_distinct_numbers(folded(all))

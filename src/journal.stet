@@ -44,12 +44,19 @@ pub fn Journal.record(edit self, entry: Entry) -> Receipt {
   // Not even a retry is acknowledged while the log is unsure of what's on the disk.
   claim if succeeds { wal.BlockingLog.repair returned true }
 
-  // The harm: a script's correction never marks a glider as home.
-  claim if entry.request.action is :correct(_) and not entry.sender.is_attended {
+  // The harm: a script's correction or withdrawal never marks a glider as home.
+  claim if entry.request.action is :correct(_) | :withdraw(_) and not entry.sender.is_attended {
     flights.has_no_new_match((old @book).outcome(), @book.outcome())
   } by {
     // This step makes the proof quick and steady.
     book.no_glider_gains_a_match(old @book, @book)
+  }
+
+  // Nor does it stop anyone looking for a glider that's unaccounted for.
+  claim if entry.request.action is :correct(_) | :withdraw(_) and not entry.sender.is_attended {
+    flights.keeps_open_flights((old @book).outcome(), @book.outcome())
+  } by {
+    book.no_glider_loses_an_open_flight(old @book, @book)
   }
 
   // Until the log is repaired, even what was replayed may not be on the disk.
