@@ -11,11 +11,11 @@ PROGRAM = os.environ["PROGRAM"]
 
 
 @contextlib.contextmanager
-def daemon():
+def daemon(name="screen", attended=True):
     """Runs a daemon whose one program is this script, with the argument "family"."""
     command = [sys.executable, os.path.abspath(sys.argv[0]), "family"]
     with open("programs.json", "w") as file:
-        json.dump({"programs": [{"name": "screen", "command": command, "attended": True}]}, file)
+        json.dump({"programs": [{"name": name, "command": command, "attended": attended}]}, file)
     process = subprocess.Popen([PROGRAM, "--dir", "club", "serve", "programs.json"])
     try:
         yield process
