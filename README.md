@@ -32,7 +32,7 @@ Mark a program `"attended": true` if a person operates it, and `"keep_running": 
 | `tow GLIDER TIME --tug TUG --height FEET --id ID [--pilot NAME]` | Joins the takeoff that it fits, or opens a flight of its own. TIME is when the glider left the ground |
 | `landing GLIDER TIME --id ID [--pilot NAME]` | Closes the glider's flight, or is held for a person |
 | `correct ENTRY --id ID --reason WHY` | Changes a `--time`, a `--pilot`, a tow's `--tug` or `--height`, or from an attended program, a `--glider`. Only an attended program's correction may make a join or close a flight |
-| `withdraw ENTRY --id ID --reason WHY` | Strikes out a takeoff, a tow or a landing. Attended programs only |
+| `withdraw ENTRY --id ID --reason WHY` | Strikes out a takeoff, a tow or a landing. A program that isn't attended may only withdraw a tow that it sent |
 | `pair TAKEOFF LANDING --id ID` | Says which flight a landing ends, by the flight's number and not a joined tow's. Attended programs only |
 | `sheet [DATE]` | Prints the missing gliders, the held landings, and the day's flight times and tows |
 | `tows FROM TO` | Prints the tows of those local dates, both included, as CSV: `date,time,tow,flight,glider,pilot,tug,height,state` |
@@ -53,7 +53,7 @@ A program can also write a line of JSON to `$LOGBOOK_DIR/socket`, and read one b
 {"status":"recorded","entry":1,"program":"screen","is_repeat":false,"state":"open","message":"K8's flight 1 is open"}
 ```
 
-A tow's action is `{"type":"tow","glider":"K8","at":"2027-01-05T10:01:00Z","tug":"G-TUG","height":2000}`, with an optional `pilot`. Earlier versions can't open a logbook once this one has recorded a tow or a correction in it.
+A tow's action is `{"type":"tow","glider":"K8","at":"2027-01-05T10:01:00Z","tug":"G-TUG","height":2000}`, with an optional `pilot`. Earlier versions can't open a logbook once this one has recorded something that they didn't have, such as a tow, a correction in today's layout, or a withdrawal from a program that isn't attended.
 
 ## When a tow joins a takeoff
 A tow fits a takeoff of the same glider if they're at most 3 minutes apart, no landing of that glider is at either time or between them, they don't name different pilots, and no person has paired the tow. They join if neither fits any other, so a later entry can make or undo a join.
@@ -64,6 +64,15 @@ A joined pair is one flight, with the takeoff's number, time and sender, and the
 A landing closes a flight by itself only if it comes straight after that glider's takeoff, within 12 hours, and no other takeoff or landing could be part of that flight. It's also held if it's within 5 minutes of the glider's last landing, is dated over 2 minutes ahead, names another pilot, or arrived before its takeoff did. The flight stays open meanwhile. An entry that arrives later and casts doubt on a match reopens that flight.
 
 An attended program stands for a person. A correction from any other program is refused if, after it, any flight would be closed by a landing that doesn't close that flight now, or there would be a new join. Its other corrections go in, even one that reopens a flight. A new takeoff, tow or landing counts from any program, even a late one that fills a gap and so clears a doubt.
+
+## When a program takes back its own tow
+A program that isn't attended may withdraw a tow whose entry is stamped with its name, whoever has corrected it since, and then send the right one under a new id. The tow leaves the treasurer's list and the sheet's tables of tows, and the sheet's changes show who withdrew it, and why.
+
+Two kinds of withdrawal are refused, and are left to a person:
+- **The tow is an open flight of its own,** as when it names a glider with no takeoff logged. It may be the only record of a glider that's still up.
+- **The withdrawal would close a flight or make a join,** as when only the tow's pilot casts doubt on a landing.
+
+If the tow is a closed flight of its own, withdrawing it leaves its landing held.
 
 ## What's proved
 **Who gets in**
@@ -83,26 +92,28 @@ An attended program stands for a person. A correction from any other program is 
 
 **Which flights are closed**
 - A flight is closed exactly when a person has paired it, or when a landing leaves no doubt, as described above, and neither half is left over from a pairing. Every other landing is held. One landing never closes two flights, or another glider's.
-- A takeoff, a tow or a landing stands until a person withdraws it. A correction changes only what it names, and undoes that entry's pairing unless it names only a tug or a height.
-- A program that isn't attended can't remove a takeoff, a tow or a landing, move it to another glider, or pair it.
-- A new correction from a program that isn't attended never makes a new join, or a new match between a flight and a landing, for any glider.
+- A takeoff, a tow or a landing stands until a person withdraws it, or a tow's own program does. What's withdrawn never comes back. A correction changes only what it names, and undoes that entry's pairing unless it names only a tug or a height.
+- A program that isn't attended can't remove a takeoff, a landing or another program's tow. Nor can it move any entry to another glider, or pair it.
+- A new correction or withdrawal from such a program never makes a new join, or a new match between a flight and a landing, for any glider. Every flight that was open is still there, and still open.
+- The book takes every other withdrawal of a program's own tow, if it has a new id and the tow still stands.
 - A reply's `state` is `landed` only if the flight is closed.
 
 **Tows**
 - A tow and a takeoff join exactly as described above. Comparing the pilots' names is the job of a library.
 - Each tow that isn't withdrawn is in exactly one flight, which is its own glider's, and no landing earlier than the tow closes that flight. A flight has room for only one tow.
+- A tow that's withdrawn is in no flight. Making the treasurer's list from the flights is only tested.
 
 **The sheet**
 - Every open flight and every held landing has a row with its number and its glider, under its heading, on any day's sheet. Laying out those rows is the job of a library.
-- `sheet` prints all of that, and exits with 4 exactly when there's such a flight or landing. It exits with 0 only if every takeoff and every tow in the logbook has its landing or was withdrawn by a person. A run that's killed or loses its output has another code, and these claims don't cover it.
+- `sheet` prints all of that, and exits with 4 exactly when there's such a flight or landing. It exits with 0 only if every takeoff and every tow in the logbook has its landing, or was withdrawn by a person or by the tow's own program. A run that's killed or loses its output has another code, and these claims don't cover it.
 
 ## What's only tested
 - That the family does get in, reading and parsing /proc, and starting each program under its own name. A model kernel recycles numbers at every step, test/family.sh uses real processes, and slow/recycled.py has the real kernel recycle one.
 - Reading a request from its connection, which flight a reply is about, and the reasons that are given for a refusal or a held landing.
-- Surviving kills, power cuts and a full disk, in simulation, and real kills in test/crashes.py. A drawn test restarts the journal between entries, and compares the books.
-- The treasurer's list, including that it has each tow once, and the sheet's tables of tows.
+- Surviving kills, power cuts and a full disk, in simulation, and real kills in test/crashes.py and test/withdrawals.py. A drawn test restarts the journal between entries, and compares the books.
+- The treasurer's list, including that it has each tow once and no withdrawn one, and the sheet's tables of tows.
 - That `pair` refuses a joined tow's number.
 - That a script's other corrections go in. A drawn test compares each with what it does when a person sends it.
-- That an older logbook's files open with every entry and the same sheet, even if a script's correction made a match in it. src/old_logbook holds one, and src/old_takeoff a takeoff from before there were tows.
-- The command line and its times, and the rest of the sheet: its other columns, its flight times and sums, and that nothing is listed twice.
+- That an older logbook's files open with every entry and the same sheet, even if a script's correction made a match in it. src/old_logbook holds one, src/old_takeoff a takeoff from before there were tows, and src/old_tow a tow from before its program could withdraw it.
+- The command line and its times, and the rest of the sheet: its other columns, its changes, its flight times and sums, and that nothing is listed twice.
 - That nothing panics. Some indexes and sums are checked at run time, and a failed check ends the program.
