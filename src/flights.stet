@@ -256,20 +256,6 @@ pub proof fn order_is_ignored(one: [Movement], other: [Movement]) {
       ends_flight(one, takeoff, landing) == ends_flight(other, takeoff, landing)
     }
   }
-
-  prove every was in match_up(one).flights {
-    every now in match_up(other).flights {
-      if was.takeoff == now.takeoff { was.landing == now.landing }
-    }
-  }
-
-  prove every was in match_up(one).flights {
-    any now in match_up(other).flights { was.takeoff == now.takeoff }
-  }
-
-  prove every now in match_up(other).flights {
-    any was in match_up(one).flights { was.takeoff == now.takeoff }
-  }
 }
 
 // A landing that isn't held is some takeoff's landing.

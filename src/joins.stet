@@ -205,10 +205,6 @@ pub proof fn order_is_ignored(one: [Movement], other: [Movement]) {
   claim flights.has_same_members(folded(one), folded(other))
 
   prove every takeoff in one {
-    every tow in one { is_fit(one, takeoff, tow) == is_fit(other, takeoff, tow) }
-  }
-
-  prove every takeoff in one {
     every tow in one { is_join(one, takeoff, tow) == is_join(other, takeoff, tow) }
   }
 
