@@ -53,7 +53,7 @@ A program can also write a line of JSON to `$LOGBOOK_DIR/socket`, and read one b
 {"status":"recorded","entry":1,"program":"screen","is_repeat":false,"state":"open","message":"K8's flight 1 is open"}
 ```
 
-A tow's action is `{"type":"tow","glider":"K8","at":"2027-01-05T10:01:00Z","tug":"G-TUG","height":2000}`, with an optional `pilot`. Earlier versions can't open a logbook once this one has recorded something that they didn't have, such as a tow, a correction in today's layout, or a withdrawal from a program that isn't attended.
+A tow's action is `{"type":"tow","glider":"K8","at":"2027-01-05T10:01:00Z","tug":"G-TUG","height":2000}`, with an optional `pilot`. No earlier version can open a logbook that has a withdrawal from a program that isn't attended. Those from before there were tows can't open one in which this version has recorded a tow or a correction.
 
 ## When a tow joins a takeoff
 A tow fits a takeoff of the same glider if they're at most 3 minutes apart, no landing of that glider is at either time or between them, they don't name different pilots, and no person has paired the tow. They join if neither fits any other, so a later entry can make or undo a join.
