@@ -274,24 +274,38 @@ fn Book.movements_after(self, entry: Entry) -> Map<Int, Movement> {
   movements
 }
 
-spec fn is_untouched(before: Book, after: Book, glider: Glider) -> Bool {
+spec fn is_untouched(
+  before: Map<Int, Movement>,
+  after: Map<Int, Movement>,
+  glider: Glider,
+) -> Bool {
   every number: Int {
-    after.movements.get(number) == before.movements.get(number)
-      or (after.movements.get(number)?.glider != glider
-        and before.movements.get(number)?.glider != glider)
+    after.get(number) == before.get(number)
+      or (after.get(number)?.glider != glider and before.get(number)?.glider != glider)
   }
 }
 
 // A withdrawal reorders the other gliders' movements, but that changes nothing for them.
-proof fn order_settles_nothing(before: Book, after: Book, glider: Glider) {
+proof fn order_settles_nothing(
+  before: Map<Int, Movement>,
+  after: Map<Int, Movement>,
+  glider: Glider,
+) {
+  require every number, movement in before { movement.number == number }
+  require every number, movement in after { movement.number == number }
   require is_untouched(before, after, glider)
-  claim settles_nothing(before.movements, after.movements, glider)
+  claim settles_nothing(before, after, glider)
 
-  has_its_entries(before, glider)
-  has_its_entries(after, glider)
-  joins.order_is_ignored(before.movements_of(glider), after.movements_of(glider))
-  each_glider_has_its_own(before, glider)
-  flights.order_is_ignored(before.joined(glider), after.joined(glider))
+  was = before.values().filter(movement => movement.glider == glider)
+  now = after.values().filter(movement => movement.glider == glider)
+
+  // Each is still under its own number. These steps make the proof quick and steady.
+  prove every movement in was { after.get(movement.number) == movement }
+  prove every movement in now { before.get(movement.number) == movement }
+  joins.order_is_ignored(was, now)
+  joins.keeps_numbers_distinct(was)
+  joins.keeps_numbers_distinct(now)
+  flights.order_is_ignored(joins.folded(was), joins.folded(now))
 }
 
 // A person may overrule a doubt, but not pair what can't be one flight.
@@ -411,14 +425,16 @@ pub fn Book.add(edit self, take entry: Entry) -> Int {
     before.movements.get(number) is some(changed)
       and settles_nothing(before.movements, @movements, changed.glider)
       and every glider: Glider {
-        glider == changed.glider or is_untouched(before, self, glider)
+        glider == changed.glider or is_untouched(before.movements, @movements, glider)
       }
   }
 
   prove every glider: Glider {
-    if is_untouched(before, self, glider) { settles_nothing(before.movements, @movements, glider) }
+    if is_untouched(before.movements, @movements, glider) {
+      settles_nothing(before.movements, @movements, glider)
+    }
   } by {
-    order_settles_nothing(before, self, glider)
+    order_settles_nothing(before.movements, @movements, glider)
   }
 
   @entries.size
