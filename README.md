@@ -75,41 +75,45 @@ Two kinds of withdrawal are refused, and are left to a person:
 If the tow is a closed flight of its own, withdrawing it leaves its landing held.
 
 ## What's proved
+The rules about entries, flights and tows are proved of the *book*, which is the logbook as it's held in memory. Getting each request to the book and its reply back, and reading every saved entry from the files, are only tested.
+
 **Who gets in**
-- A caller that's let in descends from the launched program that it's traced to, whatever exits and whichever numbers are recycled during the trace. That assumes what src/processes.stet says of Linux, and that a child keeps its number until the daemon reaps it.
-- The socket's pidfd confirms the caller, its ancestry is read upward and then downward, and the pidfd confirms it again. The two readings are accepted exactly when they agree, and form an unbroken chain to a launched child of the daemon.
-- When Linux denies the daemon a look at a process, that's never taken for a fault that will pass. That the caller is then refused, and not asked to try again, is only tested.
+- A caller that's let in descends from the launched program that it's traced to, even if processes exit and their numbers are recycled during the trace. That assumes what src/processes.stet says of Linux, and that a child keeps its number until the daemon reaps it.
+- Linux confirms who is calling both before and after the trace, and the ancestry is read twice. The two readings are accepted exactly when they agree, and form an unbroken chain to a program that the daemon launched.
+- When Linux denies the daemon a look at a process, that's never taken for a passing fault. That the caller is then refused, and not asked to try again, is only tested.
 - A client that isn't allowed to open the socket, and has sent nothing yet, reports a refusal.
-- An entry is stamped with that program's name, and with whether it's attended. A connection keeps its own stamp, and one that wasn't identified gets nothing in.
+- An entry is stamped with the program that its own caller was traced to, and with whether that program is attended. A caller that wasn't traced gets nothing in.
 
 **What's kept**
 - No two entries have the same program and id, and a retry gets the first one's number. The book never refuses a takeoff, a tow or a landing that has a new id.
-- An entry is the request that was read from the sender's line, with the time on the daemon's clock.
-- A new entry is acknowledged only after the write-ahead log has accepted it, and a request that's refused adds nothing to it. Keeping an entry from then on is the job of that library.
-- The book changes only when the log accepts a record, and replaying that record makes the identical change. So the same records in the same order give the same book, with the same matches. That the log hands them all back is only tested.
-- Replay takes every entry that keeps the first version's rules, even if it would be refused today.
-- The client repeats the same request, and succeeds only if the reply is `recorded`. It reports a refusal only if it sent the request at most once, and exits with 1 for no other reply.
+- An entry holds the request that was read from the sender's line, and the time on the daemon's clock.
+- A new entry is acknowledged only after the write-ahead log has accepted it, and a request that's refused adds nothing to that log. Keeping the entry from then on is the job of the log's library.
+- Reading the saved entries back in order gives the same book as before, with the same matches.
+- The book takes back every saved entry that any version could have acknowledged, even if it would be refused today.
+- Each of the client's tries is the same request. It reports a refusal only if it sent the request at most once, and exits with 1 for no other reply. That it exits with 0 only for a recorded entry, and with 3 for an unconfirmed one, is only tested.
 
 **Which flights are closed**
-- A flight is closed exactly when a person has paired it, or when a landing leaves no doubt, as described above, and neither half is left over from a pairing. Every other landing is held. One landing never closes two flights, or another glider's.
-- A takeoff, a tow or a landing stands until a person withdraws it, or a tow's own program does. What's withdrawn never comes back. A correction changes only what it names, and undoes that entry's pairing unless it names only a tug or a height.
+- A flight is closed exactly when a person has paired it, or when a landing leaves no doubt, as described above, and neither of the two is left over from a pairing that was undone. Every other landing is held. An earlier flight that's still open casts no doubt if any landing lies between the two takeoffs, even one that's held or belongs to another flight.
+- One landing never closes two flights, or another glider's.
+- A takeoff, a tow or a landing stands until a person withdraws it, or a tow's own program does. What's withdrawn never comes back.
+- A correction changes only what it names, and undoes that entry's pairing unless it names only a tug or a height.
 - A program that isn't attended can't remove a takeoff, a landing or another program's tow. Nor can it move any entry to another glider, or pair it.
 - A new correction or withdrawal from such a program never makes a new join, or a new match between a flight and a landing, for any glider. Every flight that was open is still there, and still open.
-- The book takes every other withdrawal of a program's own tow, if it has a new id and the tow still stands.
+- The book lets a program withdraw its own tow, unless that would break the rule above, the id is already used, or the tow is already withdrawn.
 - A reply's `state` is `landed` only if the flight is closed.
 
 **Tows**
-- A tow and a takeoff join exactly as described above. Comparing the pilots' names is the job of a library.
-- Each tow that isn't withdrawn is in exactly one flight, which is its own glider's, and no landing earlier than the tow closes that flight. A flight has room for only one tow.
+- A tow and a takeoff join exactly as described above. Whether two spellings name the same pilot is left to a library, and isn't proved.
+- Each tow that isn't withdrawn is in exactly one flight, which is its own glider's, and no landing earlier than the tow closes that flight. No flight has two tows.
 - A tow that's withdrawn is in no flight. Making the treasurer's list from the flights is only tested.
 
 **The sheet**
 - Every open flight and every held landing has a row with its number and its glider, under its heading, on any day's sheet. Laying out those rows is the job of a library.
-- `sheet` prints all of that, and exits with 4 exactly when there's such a flight or landing. It exits with 0 only if every takeoff and every tow in the logbook has its landing, or was withdrawn by a person or by the tow's own program. A run that's killed or loses its output has another code, and these claims don't cover it.
+- `sheet` prints all of that, and exits with 4 exactly when there's such a flight or landing. It exits with 0 only if every takeoff and every tow that it read from the files has its landing, or was withdrawn by a person or by the tow's own program. A run that's killed or loses its output may have another code, and isn't covered.
 
 ## What's only tested
 - That the family does get in, reading and parsing /proc, and starting each program under its own name. A model kernel recycles numbers at every step, test/family.sh uses real processes, and slow/recycled.py has the real kernel recycle one.
-- Reading a request from its connection, which flight a reply is about, and the reasons that are given for a refusal or a held landing.
+- Reading a request from its connection, which flight a reply is about, the message that the client prints, and the reasons that are given for a refusal or a held landing.
 - Surviving kills, power cuts and a full disk, in simulation, and real kills in test/crashes.py and test/withdrawals.py. A drawn test restarts the journal between entries, and compares the books.
 - The treasurer's list, including that it has each tow once and no withdrawn one, and the sheet's tables of tows.
 - That `pair` refuses a joined tow's number.
