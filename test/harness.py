@@ -11,11 +11,12 @@ PROGRAM = os.environ["PROGRAM"]
 
 
 @contextlib.contextmanager
-def daemon(name="screen", attended=True, output=None):
-    """Runs a daemon whose one program is this script, with the argument "family"."""
+def daemon(name="screen", attended=True, output=None, others=()):
+    """Runs a daemon whose first program is this script, with the argument "family"."""
     command = [sys.executable, os.path.abspath(sys.argv[0]), "family"]
     with open("programs.json", "w") as file:
-        json.dump({"programs": [{"name": name, "command": command, "attended": attended}]}, file)
+        own = {"name": name, "command": command, "attended": attended}
+        json.dump({"programs": [own, *others]}, file)
     serve = [PROGRAM, "--dir", "club", "serve", "programs.json"]
     process = subprocess.Popen(serve, stdout=output, stderr=output)
     try:
