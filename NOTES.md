@@ -17,6 +17,7 @@
 10. No flight has two tows, and the treasurer's list has each tow once.
 11. A program that isn't attended never removes a takeoff, a landing or another program's tow.
 12. A withdrawal that was acknowledged survives a crash and appears once, and its tow is never billed.
+13. A log that nobody reads never holds up an entry.
 
 ## Other rules
 - An attended program stands for a person. Only such a program may pair, change a glider, settle a doubt by a correction or a withdrawal, or withdraw a takeoff, a landing or another program's tow.
@@ -36,6 +37,7 @@
 - A program's leftover helpers are refused once it has ended, and so are those of an earlier daemon.
 - If the client is refused after it has already sent the request once, it stops and exits with 3, since that earlier try may have been recorded.
 - Programs get no standard input and share the daemon's output. One that can't be started is logged, and the others still run. `keep_running` waits 5 seconds between starts.
+- The daemon keeps running if its log's reader has gone. If lines are still unread when it's stopped, it waits up to 8 seconds for a reader, after its programs have ended.
 - Ids belong to a program's name, so renaming a program makes its retries new entries. The same id with other contents is refused.
 - A glider's or a tug's name is 1 to 16 letters, digits or hyphens, in capitals. A height is a whole number of feet from 0 to 20000. There's no fleet list, and G-CKAB isn't GCKAB. An id, a name or a reason is at most 200 bytes.
 - A well-formed takeoff, tow or landing is never refused for looking odd, such as a takeoff in the future.

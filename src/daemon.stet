@@ -3,6 +3,7 @@ import conns
 import io
 import json
 import net
+import serving
 import sockets
 import tasks
 import ./ancestry
@@ -36,6 +37,17 @@ type Daemon {
 
 // Serves until the task is canceled, and then stops the programs.
 pub fn run(folder: Path, approved: Approved) {
+  tasks.cancel_when(() => serve(folder, approved), put_callers_first)
+}
+
+// While this runs, log lines that nobody reads are dropped and counted, and not waited for. It has
+// a task of its own, since programs that the same task started couldn't use sudo or all of PATH.
+fn put_callers_first() {
+  _serving = serving.begin()
+  _ = tasks.sleep(forever)
+}
+
+fn serve(folder: Path, approved: Approved) {
   // The journal's lock comes first, so that a second daemon can't take over the socket.
   logbook = Journal.open(folder)
   listener = net.listen_at(protocol.socket_in(folder))
