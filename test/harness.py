@@ -11,9 +11,9 @@ PROGRAM = os.environ["PROGRAM"]
 
 
 @contextlib.contextmanager
-def daemon(name="screen", attended=True, output=None, others=()):
+def daemon(name="screen", attended=True, output=None, others=(), wrapper=()):
     """Runs a daemon whose first program is this script, with the argument "family"."""
-    command = [sys.executable, os.path.abspath(sys.argv[0]), "family"]
+    command = [*wrapper, sys.executable, os.path.abspath(sys.argv[0]), "family"]
     with open("programs.json", "w") as file:
         own = {"name": name, "command": command, "attended": attended}
         json.dump({"programs": [own, *others]}, file)
