@@ -37,6 +37,7 @@
 - A program's leftover helpers are refused once it has ended, and so are those of an earlier daemon.
 - If the client is refused after it has already sent the request once, it stops and exits with 3, since that earlier try may have been recorded.
 - Programs get no standard input and share the daemon's output. One that can't be started is logged, and the others still run. `keep_running` waits 5 seconds between starts.
+- If a program's watchdog, the /bin/sh in its group, can't be started, that's logged and the program still runs. Without one, as in the instant before it starts, a crash kills only the program's own process.
 - The daemon keeps running if its log's reader has gone. If lines are still unread when it's stopped, it waits up to 8 seconds for a reader, after its programs have ended.
 - Ids belong to a program's name, so renaming a program makes its retries new entries. The same id with other contents is refused.
 - A glider's or a tug's name is 1 to 16 letters, digits or hyphens, in capitals. A height is a whole number of feet from 0 to 20000. There's no fleet list, and G-CKAB isn't GCKAB. An id, a name or a reason is at most 200 bytes.

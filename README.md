@@ -24,7 +24,17 @@ logbook --dir club sheet 2027-01-05                      # K13 is unaccounted fo
 kill $!
 ```
 
-Mark a program `"attended": true` if a person operates it, and `"keep_running": true` to have it started again when it ends. Each program finds the logbook's folder in LOGBOOK_DIR, so it needs no `--dir`. The programs end with the daemon, so have a service manager restart it. A helper whose parent has exited is refused.
+Mark a program `"attended": true` if a person operates it, and `"keep_running": true` to have it started again when it ends. Each program finds the logbook's folder in LOGBOOK_DIR, so it needs no `--dir`. A helper whose parent has exited is refused.
+
+The programs end with the daemon, so have a service manager restart it. That goes for each running program's whole process group, so it covers a screen that a wrapper script starts, with or without `exec`. On a stop, the group gets SIGTERM and three seconds to save its work. After a crash, it's killed at once, by a small /bin/sh that waits in the group for that.
+
+**A process that leaves the group isn't ended,** as when a wrapper starts it by `setsid` or `timeout`, or under `set -m`. Nor is one that's left behind by a program that has already exited. Either can outlive the daemon, and is then refused. This wrapper is safe:
+
+```sh
+#!/bin/sh
+cd /opt/club
+exec ./screen
+```
 
 The daemon's log goes to its standard error. If nobody reads that, as after Ctrl-S, callers are still answered. Lines may be dropped meanwhile, and the log says how many once it's read again, with its next line or when the daemon stops. The programs share the daemon's output, so one that prints there still waits for a reader.
 
@@ -117,6 +127,7 @@ The rules about entries, flights and tows are proved of the *book*, which is the
 - That the family does get in, reading and parsing /proc, and starting each program under its own name. A model kernel recycles numbers at every step, test/family.sh uses real processes, and slow/recycled.py has the real kernel recycle one.
 - Reading a request from its connection, which flight a reply is about, the message that the client prints, and the reasons that are given for a refusal or a held landing.
 - Surviving kills, power cuts and a full disk, in simulation, and real kills in test/crashes.py and test/withdrawals.py. A drawn test restarts the journal between entries, and compares the books.
+- That the programs end with the daemon, and have their time to save, behind real wrappers in test/wrappers.py.
 - That a log that nobody reads holds up no caller, with real terminals, pipes and sockets in test/unread_log.py.
 - The treasurer's list, including that it has each tow once and no withdrawn one, and the sheet's tables of tows.
 - That `pair` refuses a joined tow's number.

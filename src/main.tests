@@ -30,7 +30,7 @@ const approved = `
   `
 
 fn with_daemon(scene: fn()) {
-  for name in ["screen", "accounts", "form"] {
+  for name in ["screen", "accounts", "form", "/bin/sh"] {
     Exec.register(name, Script { steps: [:sleep(1000h)] })
   }
 

@@ -1,6 +1,7 @@
 // The club's approved programs, and the processes that the daemon runs for them.
 import children
 import exec
+import io
 import json { Json }
 import tasks
 import ./entries { Label }
@@ -9,6 +10,13 @@ const restart_delay = 5s
 
 // How long a program has between SIGTERM and SIGKILL.
 pub const grace = 3s
+
+const poll_interval = 10ms
+
+// Linux kills only the daemon's own child when the daemon dies, and that may be a wrapper script.
+// So this waits in each program's process group, and kills the group when its input ends. Only the
+// daemon has the other end. It isn't a program's ancestor, so it has no part in who gets in.
+const watchdog_script = "trap '' HUP INT QUIT TERM USR1 USR2; read _; kill -s KILL 0"
 
 // A person operates an `attended` program. One that's to `keep_running` is started again when it
 // ends.
@@ -31,6 +39,7 @@ pub type Launcher {
   folder: Text,
   processes: children.Children<Size>,
   start_times: Map<Size, MonotonicTime>,
+  watchdogs: Map<Size, exec.Child> = Map(),
 }
 
 // `folder` is the logbook's absolute path, which the programs find in LOGBOOK_DIR.
@@ -77,6 +86,7 @@ pub fn Launcher.wait(edit self) {
 pub fn Launcher.tend(edit self) {
   while @processes.next() is some(event) {
     :exited(position, result) = event else panic("no program's output is piped")
+    _ = @watchdogs.swap_remove(position)
     program = @programs[position]
     Log.line("{program.name} {describe(result.status)}")
     if program.keep_running { @start_times[position] = Clock.monotonic() + restart_delay }
@@ -102,9 +112,51 @@ fn Launcher.start(edit self, position: Size) {
   if not @processes.add(position, started, stop: exec.StopOptions { grace }) {
     panic("a program is only due once it has ended")
   }
+
+  if @processes.child(position) is some(child) { @start_watchdog(position, Exec.pid(child)) }
 }
 
-pub fn Launcher.stop_all(edit self) { @processes.stop_all() }
+fn Launcher.start_watchdog(edit self, position: Size, group: Int) {
+  options = exec.Start { input: :pipe, input_permit: exec.any_input(), group: :join(group) }
+  match exec.start_detached(exec.any_program("/bin/sh", ["-c", watchdog_script]), options) {
+    :started(watchdog) => @watchdogs[position] = watchdog.into_owner()
+    :not_runnable | :failed(_) =>
+      Log.line("{@programs[position].name} may outlive a crash, as /bin/sh couldn't be started")
+  }
+}
+
+// A wrapper script ends as soon as it's signaled, so the grace is for its whole process group.
+pub fn Launcher.stop_all(edit self) {
+  // What a wrapper leaves behind becomes the daemon's child, where it can be seen.
+  _ = Exec.adopt_orphans()
+  groups = @running().keys()
+  for position in reverse 0..@programs.size { @processes.stop(position) }
+  tasks.uncanceled(grace, () => {
+    // One look can miss a process that's changing parents.
+    var quiet_looks = 0
+    while quiet_looks < 2 and tasks.sleep(poll_interval) is :woke {
+      quiet_looks = if @is_anything_running(groups) { 0 } else { quiet_looks + 1 }
+    }
+  })
+
+  @processes.stop_all()
+}
+
+fn Launcher.is_anything_running(self, groups: [Int]) -> Bool {
+  for position in 0..@programs.size {
+    if @processes.child(position) is some(child) and not Exec.has_ended(child) { return true }
+  }
+
+  :ok(orphans) = Exec.adopted() else return true  // If it can't tell, they get all of their grace.
+  orphans.any(orphan => groups.has(group_of(orphan) else return true))
+}
+
+// It's the third field after the name, as `ancestry.parse_stat` counts them.
+fn group_of(process: Int) -> Int? {
+  line = io.read("/proc/{process}/stat") catch _ { return none }
+  (_, after_name) = line.cut_last(')')
+  (try (try after_name).words().get(2)).to_int()
+}
 
 fn describe(status: exec.ExitStatus) -> LogLine {
   match status {
