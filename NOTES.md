@@ -27,7 +27,7 @@
 - A tow fits a takeoff of the same glider if they're at most 3 minutes apart, no landing of that glider is at either time or between them, they don't name different pilots, and no person has paired the tow. They join if neither fits any other, going by the entries as they now stand.
 - A joined pair is one flight, with the takeoff's number, time and sender, and the tow's pilot if the takeoff names none. So a landing that arrived before the takeoff did is held, even if it had closed the tow's own flight. `pair` refuses a joined tow's number.
 - A tow that joins nothing is a flight of its own, and every rule for a takeoff applies to it.
-- A join ignores capitals in any alphabet, so Åsa's tow fits ÅSA's takeoff. A landing's pilot is compared ignoring only the capitals A to Z.
+- The spaces that don't count at the ends of a pilot's name are any white space, such as a tab or a no-break space. Spaces inside a name count. A retry still has to spell the name as its first try did.
 - Any program may correct a tow's tug or height. Other entries have neither.
 - A flight of over 12 hours, a landing within 5 minutes of the glider's last one, and a landing dated over 2 minutes ahead all go to a person.
 - The daemon guards against mistakes, and not against a hostile program of its own user.

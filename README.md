@@ -67,6 +67,11 @@ A program can also write a line of JSON to `$LOGBOOK_DIR/socket`, and read one b
 
 A tow's action is `{"type":"tow","glider":"K8","at":"2027-01-05T10:01:00Z","tug":"G-TUG","height":2000}`, with an optional `pilot`. No earlier version can open a logbook that has a withdrawal from a program that isn't attended. Those from before there were tows can't open one in which this version has recorded a tow or a correction.
 
+## When two names are one pilot
+Tows and landings go by one rule. Two names are one pilot if they differ only in capitals, in spaces at their ends, or in whether an accent is encoded with its letter or after it. ß counts as ss, and i, ı, I and İ as one letter. Other accents count, so Müller isn't Muller.
+
+The rule also applies to entries that an earlier version recorded, and a person's pairings stand. Names are kept and printed as they were sent.
+
 ## When a tow joins a takeoff
 A tow fits a takeoff of the same glider if they're at most 3 minutes apart, no landing of that glider is at either time or between them, they don't name different pilots, and no person has paired the tow. They join if neither fits any other, so a later entry can make or undo a join.
 
@@ -87,7 +92,7 @@ Two kinds of withdrawal are refused, and are left to a person:
 If the tow is a closed flight of its own, withdrawing it leaves its landing held.
 
 ## What's proved
-The rules about entries, flights and tows are proved of the *book*, which is the logbook as it's held in memory. Getting each request to the book and its reply back, and reading every saved entry from the files, are only tested.
+The rules about entries, flights and tows are proved of the *book*, which is the logbook as it's held in memory. Getting each request to the book and its reply back, and reading every saved entry from the files, are only tested. So is whether two spellings are one pilot: the proofs about joins and landings take that answer as given.
 
 **Who gets in**
 - A caller that's let in descends from the launched program that it's traced to, even if processes exit and their numbers are recycled during the trace. That assumes what src/processes.stet says of Linux, and that a child keeps its number until the daemon reaps it.
@@ -115,7 +120,7 @@ The rules about entries, flights and tows are proved of the *book*, which is the
 - A reply's `state` is `landed` only if the flight is closed.
 
 **Tows**
-- A tow and a takeoff join exactly as described above. Whether two spellings name the same pilot is left to a library, and isn't proved.
+- A tow and a takeoff join exactly as described above.
 - Each tow that isn't withdrawn is in exactly one flight, which is its own glider's, and no landing earlier than the tow closes that flight. No flight has two tows.
 - A tow that's withdrawn is in no flight. Making the treasurer's list from the flights is only tested.
 
@@ -130,6 +135,7 @@ The rules about entries, flights and tows are proved of the *book*, which is the
 - That the programs end with the daemon, and have their time to save, behind real wrappers in test/wrappers.py.
 - That a log that nobody reads holds up no caller, with real terminals, pipes and sockets in test/unread_log.py.
 - The treasurer's list, including that it has each tow once and no withdrawn one, and the sheet's tables of tows.
+- Which names are one pilot, on a table of spellings, drawn names and the first two planes of Unicode.
 - That `pair` refuses a joined tow's number.
 - That a script's other corrections go in. A drawn test compares each with what it does when a person sends it.
 - That an older logbook's files open with every entry and the same sheet, even if a script's correction made a match in it. src/old_logbook holds one, src/old_takeoff a takeoff from before there were tows, and src/old_tow a tow from before its program could withdraw it.

@@ -3,6 +3,7 @@
 // Matches aren't saved. They're worked out from all that's known about a glider, so an entry that
 // arrives late and casts doubt on a match reopens that flight.
 import ./entries { Glider, Height, Label }
+import ./pilots
 
 pub const longest_flight = 12h
 
@@ -98,12 +99,11 @@ pub spec fn is_beyond_doubt(all: [Movement], takeoff: Movement, landing: Movemen
     }
 }
 
-// A name that's left out fits any pilot, and capitals don't matter.
+// A name that's left out fits any pilot.
 spec fn could_be_one_pilot(first: Label?, second: Label?) -> Bool {
   one = first else return true
   other = second else return true
-  one.size == other.size
-    and every i in 0..one.size { one[i].lower_ascii() == other[i].lower_ascii() }
+  pilots.are_one(one, other)
 }
 
 // Whether `other` can't be either end of this flight. It's too far away, or it has another movement
@@ -316,7 +316,7 @@ fn doubt_about(timeline: [Movement], position: Size) -> Doubt? {
 }
 
 fn names_differ(first: Label?, second: Label?) -> Bool {
-  first is some(one) and second is some(other) and not one.equals_no_case_ascii(other)
+  first is some(one) and second is some(other) and not pilots.are_one(one, other)
 }
 
 pub fn gains_a_match(before: Outcome, after: Outcome) -> Bool {

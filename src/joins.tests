@@ -1,3 +1,4 @@
+import unicode
 import ./flights { Aerotow, Kind }
 import ./samples { at }
 
@@ -72,10 +73,13 @@ test "nothing joins if it fits two" {
 fn model_fits(all: [Movement], takeoff: Movement, tow: Movement) -> Bool {
   if takeoff.kind is :landing or takeoff.tow is not none or tow.tow is none { return false }
   (early, late) = (min(takeoff.at, tow.at), max(takeoff.at, tow.at))
-  pilots = [takeoff, tow].filter_map(one => one.pilot.map(name => unicode.lower(name)))
+  names = [takeoff, tow].filter_map(one => {
+    one.pilot.map(name => unicode.nfd(unicode.upper(name.trim())).replace("I\u{307}", "I"))
+  })
+
   late - early <= 3m
     and not all.any(other => other.kind is :landing and early <= other.at <= late)
-    and Set.of(pilots).size <= 1
+    and Set.of(names).size <= 1
     and tow.paired_with is none
 }
 
@@ -89,7 +93,7 @@ test "every launch of up to four movements agrees with the model" {
   set_time_limit(120s)
 
   choices = [0, 3, 4].flat_map(minute => [up(minute), towed(minute), down(minute)])
-    + [up(1, "Ann"), towed(1, "ANN"), towed(1, "Bob"), Movement { ..towed(1), paired_with: 9 }]
+    + [up(1, "Işık"), towed(1, "IŞIK "), towed(1, "Bob"), Movement { ..towed(1), paired_with: 9 }]
   size = each(1..=4)
   for code in 0..choices.size.pow(size) {
     all = numbered(List.filled_by(size, i => choices[code / choices.size.pow(i) % choices.size]))
