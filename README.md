@@ -54,7 +54,7 @@ The daemon's log goes to its standard error. If nobody reads that, as after Ctrl
 
 `tows` prints a pilot's name as it was sent. **A spreadsheet may take a name that begins with `=`, `+`, `-` or `@` for a formula, and run it,** so import that column as text.
 
-A TIME has its date, and is local unless it has an offset. Give each entry an id that its program has never used, and **retry with the same id and arguments.** The exit code is 0 if the entry is recorded (even as a held landing), 1 if it's refused or the command failed, 2 for a mistake in the command, and 3 if it may or may not be recorded. Treat any other code like 3: a client that can't print, for one, exits with 101 or 141 after its entry is recorded. The client tries for up to ten seconds. `sheet` exits with 4 while a flight is open or a landing is held.
+A TIME has its date, and is local unless it has an offset. A pilot, an id or a reason that isn't UTF-8 is a mistake in the command, and nothing is sent. Give each entry an id that its program has never used, and **retry with the same id and arguments.** The exit code is 0 if the entry is recorded (even as a held landing), 1 if it's refused or the command failed, 2 for a mistake in the command, and 3 if it may or may not be recorded. Treat any other code like 3: a client that can't print, for one, exits with 101 or 141 after its entry is recorded. The client tries for up to ten seconds. `sheet` exits with 4 while a flight is open or a landing is held.
 
 A refusal says nothing about an earlier run that got 3, or an earlier try that got no answer. After a crash, the old daemon's family is refused whatever it had saved. So look for the id in `entries` before you enter that flight under a new one.
 
@@ -139,5 +139,5 @@ The rules about entries, flights and tows are proved of the *book*, which is the
 - That `pair` refuses a joined tow's number.
 - That a script's other corrections go in. A drawn test compares each with what it does when a person sends it.
 - That an older logbook's files open with every entry and the same sheet, even if a script's correction made a match in it. src/old_logbook holds one, src/old_takeoff a takeoff from before there were tows, and src/old_tow a tow from before its program could withdraw it.
-- The command line and its times, and the rest of the sheet: its other columns, its changes, its flight times and sums, and that nothing is listed twice.
+- The command line, its times and its UTF-8, and the rest of the sheet: its other columns, its changes, its flight times and sums, and that nothing is listed twice.
 - That nothing panics. Some indexes and sums are checked at run time, and a failed check ends the program.

@@ -49,35 +49,44 @@ type Command =
   | tows(from: Date, to: Date)  // print the tows of those days as CSV, for the treasurer
   | entries  // print every entry and who sent it, as lines of JSON
 
+// An id, a name or a reason on the command line, where bytes that aren't UTF-8 arrive as escapes.
+type Argument = distinct Text
+  where system.raw_name_bytes(Str(it)).utf8() is not none, "has to be UTF-8",
+    1 <= system.raw_name_bytes(Str(it)).size <= 200, "has to be 1 to 200 bytes long"
+
+fn Argument.label(self) -> Label {
+  system.raw_name_bytes(Str(self)).into_text() else panic("an Argument is UTF-8")
+}
+
 data ReportOptions {
-  id: Label,  // a name for this entry, which is the same in every retry
-  pilot: Label?,
+  id: Argument,  // a name for this entry, which is the same in every retry
+  pilot: Argument?,
 }
 
 data TowOptions {
-  id: Label,  // a name for this entry, which is the same in every retry
+  id: Argument,  // a name for this entry, which is the same in every retry
   tug: Text,
   height: Height,  // in feet
-  pilot: Label?,
+  pilot: Argument?,
 }
 
 data CorrectOptions {
-  id: Label,  // a name for this entry, which is the same in every retry
-  reason: Label,
+  id: Argument,  // a name for this entry, which is the same in every retry
+  reason: Argument,
   glider: Text?,
   time: Text?,
-  pilot: Label?,
+  pilot: Argument?,
   tug: Text?,       // for a tow
   height: Height?,  // for a tow, in feet
 }
 
 data WithdrawOptions {
-  id: Label,  // a name for this entry, which is the same in every retry
-  reason: Label,
+  id: Argument,  // a name for this entry, which is the same in every retry
+  reason: Argument,
 }
 
 data PairOptions {
-  id: Label,  // a name for this entry, which is the same in every retry
+  id: Argument,  // a name for this entry, which is the same in every retry
 }
 
 Options is cli.Cli { dir as "--dir FOLDER", command as "COMMAND" }
@@ -109,10 +118,10 @@ fn serve(folder: Path, programs_file: Path) {
   }
 }
 
-fn send(folder: Path, id: Label, action: Action) {
+fn send(folder: Path, id: Argument, action: Action) {
   claim succeeds == client.send returned :recorded(_)
 
-  match client.send(folder, Request { id, action }, patience) {
+  match client.send(folder, Request { id: id.label(), action }, patience) {
     :recorded(recorded) => {
       verb = if recorded.is_repeat { "was already recorded" } else { "recorded" }
       Console.print("entry {recorded.entry} {verb}: {recorded.message}")
@@ -192,7 +201,7 @@ fn read_name(aircraft: Str, text: Str) -> Glider {
 }
 
 fn read_report(glider: Str, time: Str, options: ReportOptions) -> Report {
-  Report { glider: read_name("glider", glider), at: read_time(time), pilot: options.pilot }
+  Report { glider: read_name("glider", glider), at: read_time(time), pilot: options.pilot?.label() }
 }
 
 fn read_tow(glider: Str, time: Str, options: TowOptions) -> Tow {
@@ -201,15 +210,15 @@ fn read_tow(glider: Str, time: Str, options: TowOptions) -> Tow {
     at: read_time(time),
     tug: read_name("tug", options.tug),
     height: options.height,
-    pilot: options.pilot,
+    pilot: options.pilot?.label(),
   }
 }
 
 fn read_correction(entry: Int, options: CorrectOptions) -> Correction {
   var correction = Correction {
     entry,
-    reason: options.reason,
-    pilot: options.pilot,
+    reason: options.reason.label(),
+    pilot: options.pilot?.label(),
     height: options.height,
   }
 
@@ -229,7 +238,7 @@ fn run(folder: Path, command: Command) {
       send(folder, options.id, :landing(read_report(glider, time, options)))
     :correct(entry, options) => send(folder, options.id, :correct(read_correction(entry, options)))
     :withdraw(entry, options) =>
-      send(folder, options.id, :withdraw(Withdrawal { entry, reason: options.reason }))
+      send(folder, options.id, :withdraw(Withdrawal { entry, reason: options.reason.label() }))
     :pair(takeoff, landing, options) =>
       send(folder, options.id, :pair(Pairing { takeoff, landing }))
     :sheet(date) => print_sheet(folder, date)
