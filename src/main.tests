@@ -708,6 +708,11 @@ test "there's no list for bad dates, or from the wrong folder" {
 
 fn entry_count() -> Int { run_command("entries").stdout.lines().size }
 
+const tow_is_gone =
+  "1 logbook: refused: entry 2 isn't a takeoff, a tow or a landing, or was withdrawn"
+
+const withdrawal_is_left = "1 logbook: refused: a person has to withdraw this tow"
+
 test "the form withdraws its own tow, and that outlasts the daemon" {
   with_daemon(() => {
     _ = seen("takeoff", "10:00", "--pilot Ann")
@@ -729,8 +734,7 @@ test "the form withdraws its own tow, and that outlasts the daemon" {
       "\n",
     ]).contains(`"entry":4,"program":"form","is_repeat":true,"state":"withdrawn"`)
     expect tow_at("10:01", "a") == "0 entry 2 was already recorded: entry 2 is withdrawn"
-    expect form("withdraw 2 --id c --reason again")
-      == "1 logbook: refused: entry 2 isn't a takeoff or a landing, or was withdrawn"
+    expect form("withdraw 2 --id c --reason again") == tow_is_gone
     expect billed() == [] and entry_count() == 4
   })
 }
@@ -786,11 +790,13 @@ test "the form can't mark a glider as home by withdrawing the tow that names its
     _ = form("tow K8 2027-01-05T10:01 --tug G-TUG --height 2000 --id a --pilot Ann")
     expect seen("landing", "10:45", "--pilot Bob").contains("HELD")
     withdrawal = "withdraw 2 --id b --reason typo"
-    expect form(withdrawal) == "{left_to_a_person}, since it would close a flight"
+    expect form(withdrawal) == "{withdrawal_is_left}, since that would close a flight"
     expect open_numbers() == ["1"] and entry_count() == 3
 
     expect screen(withdrawal) == "0 entry 4 recorded: entry 2 is withdrawn"
     expect open_numbers() == []
+    expect screen("withdraw 2 --id c --reason again") == tow_is_gone
+    expect screen("correct 2 --id c --height 900 --reason typo") == tow_is_gone
   })
 }
 
@@ -800,7 +806,7 @@ test "the form can't make a join by withdrawing a second tow" {
     _ = tow_at("10:00", "a")
     _ = tow_at("10:01", "b")
     expect form("withdraw 3 --id c --reason twice")
-      == "{left_to_a_person}, since it would join a tow to a takeoff"
+      == "{withdrawal_is_left}, since that would join a tow to a takeoff"
     expect open_numbers() == ["1", "2", "3"]
   })
 }
