@@ -1,4 +1,4 @@
-import system { FakeDisk, FakeLog }
+import system { FakeDisk, FakeLog, FsError }
 import ./samples { at, correction, landing, pair, takeoff, tow, withdrawal }
 
 with Fs, Disk, FileInfo, FileControl = FakeDisk.new(), Log = FakeLog.new()
@@ -127,4 +127,43 @@ test "after any entries, each movement is in one place, and a replay agrees" (st
   }
 
   expect journal.read("club").movements == logbook.book.movements
+}
+
+test "a refusal speaks of what was asked for, and allows for tows" {
+  day: List<Action> = each(
+    [
+      takeoff("K8", at(6, 0)),
+      tow("K8", at(6, 1), "Ann"),
+      landing("K8", at(7, 0)),
+      correction(3, pilot: "Bob"),
+    ],
+    [takeoff("K8", at(6, 0)), tow("K8", at(6, 1)), tow("K8", at(6, 2))],
+    [tow("K8", at(6, 1)), tow("K8", at(7, 1)), withdrawal(1)],
+  )
+
+  var logbook = Journal.open("club")
+  for action in day { _ = tell(edit logbook, action) }
+
+  number = each(1..=4)
+  action = each(withdrawal(number), correction(number, time: at(9, 0), pilot: "Bob"))
+  script = Sender { program: "tow", is_attended: false, process: 7 }
+  :refused(why) =
+    answer(edit logbook, script, json.encode(Request { id: "new", action })) else return
+  expect not why.reason.contains(if action is :withdraw(_) { "correct" } else { "to withdraw" })
+  expect why.reason.contains("tow") or not why.reason.contains("takeoff")
+}
+
+test "a write that fails points to the log, and only a full disk is called full" {
+  var logbook = Journal.open("club")
+  fault: FsError = each(:full, :denied, :missing, :other)
+
+  Disk.sync.answer_next(:failed(fault))
+
+  // Taking the entry out again fails too, so the retry meets a log that isn't repaired.
+  Disk.syncs_before_failure = 0
+  for _ in 0..2 {
+    :try_again(why) = tell(edit logbook, takeoff("K8", at(8, 0))) else panic("it can't be saved")
+    expect fault is :full or not why.reason.contains("full")
+    expect why.reason.contains("the daemon's log")
+  }
 }
