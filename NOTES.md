@@ -49,4 +49,5 @@
 - Open flights and held landings are on every day's sheet. Flight times belong to the local day of the takeoff, and each is rounded to the nearest minute before it's added up.
 - A tow belongs to its flight's day, on the sheet and in the treasurer's list. A change to it is on that day's sheet, as well as those of the day it was made and the day the tow was first logged for. A withdrawn tow has no flight, so its changes are only on those two.
 - The lines of `tows` end with a line feed alone. A pilot's name is printed as it was sent, since the treasurer's scripts go by it.
+- While the logbook can't be written, as when its file has been replaced under the daemon, senders are told to try again, and to see the daemon's log for the cause.
 - A damaged logbook stops the daemon from starting, and `sheet` and `tows` exit with 1. If the file ends in part of an entry, the next daemon logs that, and keeps the part in entries.torn.

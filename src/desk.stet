@@ -36,8 +36,10 @@ pub fn answer(edit logbook: Journal, sender: Sender, line: [u8]) -> Reply {
 
   receipt = logbook.record(Entry { sender, received: Clock.now(), request }) catch e {
     return match e {
-      book.Refusal(refusal) => :refused(Why { reason: "{refusal}" })
-      error.Error(cause) => :try_again(Why { reason: "the logbook can't be written: {cause}" })
+      book.Refusal(refusal) => :refused(Why { reason: refusal.reason(request.action) })
+      error.Error(cause) => :try_again(Why {
+        reason: "the logbook can't be written (see the daemon's log): {cause.detail()}",
+      })
     }
   }
 

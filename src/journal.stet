@@ -60,7 +60,7 @@ pub fn Journal.record(edit self, entry: Entry) -> Receipt {
   }
 
   // Until the log is repaired, even what was replayed may not be on the disk.
-  if not @log.repair() { fail error.other("the disk is full or failing") }
+  if not @log.repair() { fail error.other("an earlier fault hasn't cleared") }
   match @book.review(entry) {
     :refused(refusal) => fail refusal
     :repeat(number) => Receipt { number, is_repeat: true }
