@@ -1,8 +1,7 @@
 # Notes
 
 ## Open questions
-- Should the form be able to withdraw a tow that is an open flight of its own? The ticket lets a program withdraw any tow that it sent, but that tow may be the only record of a glider that's still up, so rule 6 wins and the withdrawal is refused. This is what happens when the tow pilot picks a glider that never took off, or sends a tow twice. The wrong tow is then billed, and is on the sheet as unaccounted for, until a person withdraws it.
-- Should it be able to withdraw a tow if that would close a flight, or join another tow to a takeoff? That's refused too, since it would settle a doubt with no person, as rules 5 and 7 forbid a correction to do.
+None.
 
 ## Rules that must always hold
 1. Only a program that the daemon launched, or a descendant of one, gets an entry in, and the entry names that program. Anyone else is told why not.

@@ -80,6 +80,8 @@ A joined pair is one flight, with the takeoff's number, time and sender, and the
 ## When a landing goes to a person
 A landing closes a flight by itself only if it comes straight after that glider's takeoff, within 12 hours, and no other takeoff or landing could be part of that flight. It's also held if it's within 5 minutes of the glider's last landing, is dated over 2 minutes ahead, names another pilot, or arrived before its takeoff did. The flight stays open meanwhile. An entry that arrives later and casts doubt on a match reopens that flight.
 
+**A second report of a landing, timed over 5 minutes after the first, can close the glider's next flight.** If K8 lands at 10:30 and takes off at 10:33, a second report of that landing as 10:36 marks it as home while it's still up.
+
 An attended program stands for a person. A correction from any other program is refused if, after it, any flight would be closed by a landing that doesn't close that flight now, or there would be a new join. Its other corrections go in, even one that reopens a flight. A new takeoff, tow or landing counts from any program, even a late one that fills a gap and so clears a doubt.
 
 ## When a program takes back its own tow
