@@ -19,7 +19,7 @@ pub fn render(logbook: Book, from: Date, to: Date, local: Zone) -> Text {
       "{tow.number}",
       "{takeoff.number}",
       takeoff.glider,
-      takeoff.pilot else "",
+      takeoff.pilot?.name else "",
       tow.tug,
       "{tow.height}",
       if flight.landing is none { "open" } else { "landed" },

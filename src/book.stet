@@ -2,6 +2,7 @@
 import ./entries { Action, Correction, Entry, Glider, Pairing, Report, Withdrawal }
 import ./flights { Aerotow, Flight, Kind, Movement, Outcome }
 import ./joins
+import ./pilots
 
 pub type Refusal =
   | id_taken(Int)
@@ -335,14 +336,14 @@ pub spec fn has_effect(
   match entry.request.action {
     :takeoff(report) | :landing(report) => after.get(number) is some(now)
       and (now.kind is :takeoff) == (entry.request.action is :takeoff(_))
-      and (now.glider, now.at, now.pilot) == (report.glider, report.at, report.pilot)
+      and (now.glider, now.at, now.pilot?.name) == (report.glider, report.at, report.pilot)
       and (now.program, now.reported) == (entry.sender.program, entry.received)
       and now.paired_with is none
       and now.tow is none
       and differs_only_at(before, after, number, number)
     :tow(tow) => after.get(number) is some(now)
       and now.kind is :takeoff
-      and (now.glider, now.at, now.pilot) == (tow.glider, tow.at, tow.pilot)
+      and (now.glider, now.at, now.pilot?.name) == (tow.glider, tow.at, tow.pilot)
       and (now.program, now.reported) == (entry.sender.program, entry.received)
       and now.paired_with is none
       and now.tow is some(kept)
@@ -350,11 +351,13 @@ pub spec fn has_effect(
       and (kept.tug, kept.height) == (tow.tug, tow.height)
       and differs_only_at(before, after, number, number)
     :correct(correction) => before.get(correction.entry) is some(was)
-      and after.get(correction.entry) == Movement {
+      and after.get(correction.entry) is some(now)
+      and (correction.pilot is none or now.pilot?.name == correction.pilot)
+      and now == Movement {
         ..was,
         glider: correction.glider else was.glider,
         at: correction.at else was.at,
-        pilot: correction.pilot else was.pilot,
+        pilot: if correction.pilot is none { was.pilot } else { now.pilot },
         reported: if correction.at is none { was.reported } else { entry.received },
         paired_with: if correction.glider is none
             and correction.at is none
@@ -519,7 +522,7 @@ fn movement_of(kind: Kind, report: Report, entry: Entry, number: Int) -> Movemen
     kind,
     glider: report.glider,
     at: report.at,
-    pilot: report.pilot,
+    pilot: report.pilot.map(name => pilots.named(name)),
     reported: entry.received,
   }
 }
@@ -530,7 +533,7 @@ fn correct(edit movement: Movement, correction: Correction, received: Moment) {
   }
 
   if correction.glider is some(glider) { movement.glider = glider }
-  if correction.pilot is some(pilot) { movement.pilot = pilot }
+  if correction.pilot is some(name) { movement.pilot = pilots.named(name) }
   if correction.at is some(time) {
     movement.at = time
     movement.reported = received

@@ -3,7 +3,7 @@
 // Matches aren't saved. They're worked out from all that's known about a glider, so an entry that
 // arrives late and casts doubt on a match reopens that flight.
 import ./entries { Glider, Height, Label }
-import ./pilots
+import ./pilots { Pilot }
 
 pub const longest_flight = 12h
 
@@ -26,7 +26,7 @@ pub data Movement {
   kind: Kind,
   glider: Glider,
   at: Moment,
-  pilot: Label?,
+  pilot: Frozen<Pilot>?,
   reported: Moment,
   // The movement that a person paired this one with. It counts only while each names the other.
   paired_with: Int? = none,
@@ -100,10 +100,10 @@ pub spec fn is_beyond_doubt(all: [Movement], takeoff: Movement, landing: Movemen
 }
 
 // A name that's left out fits any pilot.
-spec fn could_be_one_pilot(first: Label?, second: Label?) -> Bool {
+spec fn could_be_one_pilot(first: Frozen<Pilot>?, second: Frozen<Pilot>?) -> Bool {
   one = first else return true
   other = second else return true
-  pilots.are_one(one, other)
+  one.key == other.key
 }
 
 // Whether `other` can't be either end of this flight. It's too far away, or it has another movement
@@ -315,8 +315,8 @@ fn doubt_about(timeline: [Movement], position: Size) -> Doubt? {
   none
 }
 
-fn names_differ(first: Label?, second: Label?) -> Bool {
-  first is some(one) and second is some(other) and not pilots.are_one(one, other)
+fn names_differ(first: Frozen<Pilot>?, second: Frozen<Pilot>?) -> Bool {
+  first is some(one) and second is some(other) and one.key != other.key
 }
 
 pub fn gains_a_match(before: Outcome, after: Outcome) -> Bool {

@@ -85,10 +85,11 @@ test "a landing that hadn't happened yet is held" {
 }
 
 test "a landing that names another pilot is held" {
-  takeoff = Movement { ..up(10, 0), pilot: "Ann" }
+  takeoff = Movement { ..up(10, 0), pilot: pilots.named("Ann") }
   expect summary([takeoff, down(11, 0)]) == "1-2"
-  expect summary([takeoff, Movement { ..down(11, 0), pilot: "ann" }]) == "1-2"
-  expect summary([takeoff, Movement { ..down(11, 0), pilot: "Bo" }]) == "1- 2:another_pilot"
+  expect summary([takeoff, Movement { ..down(11, 0), pilot: pilots.named("ann") }]) == "1-2"
+  expect summary([takeoff, Movement { ..down(11, 0), pilot: pilots.named("Bo") }])
+    == "1- 2:another_pilot"
 }
 
 // The rule again, slowly: it compares a pair with every other movement, and sorts nothing.

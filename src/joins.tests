@@ -1,8 +1,10 @@
 import unicode
 import ./flights { Aerotow, Kind }
+import ./pilots
 import ./samples { at }
 
-fn movement(kind: Kind, time: Moment, pilot: Text? = none) -> Movement {
+fn movement(kind: Kind, time: Moment, name: Text? = none) -> Movement {
+  pilot = name.map(sent => pilots.named(sent))
   Movement { number: 0, program: "screen", kind, glider: "K8", at: time, pilot, reported: time }
 }
 
@@ -74,7 +76,7 @@ fn model_fits(all: [Movement], takeoff: Movement, tow: Movement) -> Bool {
   if takeoff.kind is :landing or takeoff.tow is not none or tow.tow is none { return false }
   (early, late) = (min(takeoff.at, tow.at), max(takeoff.at, tow.at))
   names = [takeoff, tow].filter_map(one => {
-    one.pilot.map(name => unicode.nfd(unicode.upper(name.trim())).replace("I\u{307}", "I"))
+    one.pilot.map(pilot => unicode.nfd(unicode.upper(pilot.name.trim())).replace("I\u{307}", "I"))
   })
 
   late - early <= 3m

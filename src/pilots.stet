@@ -1,22 +1,19 @@
 // Decides whether two names are one pilot, for tows and landings alike.
 import unicode
+import ./entries { Label }
 
 const dot_above = '\u{307}'
 
-// They may differ in capitals, in spaces at their ends, and in how an accent is encoded. ß is ss,
-// and i, ı, I and İ are one letter.
-pub fn are_one(one: Str, other: Str) -> Bool {
-  // Each reply compares all of its glider's names again, so the usual cases build no keys.
-  if one == other { return true }
-  if one.is_ascii() and other.is_ascii() {
-    return unicode.trim(one).equals_no_case_ascii(unicode.trim(other))
-  }
+// `name` is as it was sent. Two names are one pilot if they have the same `key`, which ignores
+// capitals, spaces at the ends, and how an accent is encoded. ß is ss, and i, ı, I and İ are one
+// letter.
+pub type Pilot { pub readonly name: Label, pub readonly key: Text }
 
-  key(one) == key(other)
-}
+// Each reply copies its glider's movements, so the copies share their pilots.
+pub fn named(name: Label) -> Frozen<Pilot> { Frozen.of(Pilot { name, key: key_of(name) }) }
 
 // `unicode.name_key` does all but the i: it keeps ı, and makes İ an i with a dot on top.
-fn key(name: Str) -> Text {
+fn key_of(name: Str) -> Text {
   var letters = "", is_on_i = false
   for c in unicode.nfd(unicode.name_key(name)).chars {
     if is_on_i and c == dot_above { continue }

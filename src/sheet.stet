@@ -119,7 +119,7 @@ fn movement_row(movement: Movement, day: Day) -> List<Text> {
   [
     "{movement.number}",
     movement.glider,
-    movement.pilot else "-",
+    movement.pilot?.name else "-",
     day.show(movement.at),
     movement.program,
   ]
