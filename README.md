@@ -140,6 +140,6 @@ The rules about entries, flights and tows are proved of the *book*, which is the
 - Which names are one pilot, on a table of spellings, drawn names and the first two planes of Unicode.
 - That `pair` refuses a joined tow's number.
 - That a script's other corrections go in. A drawn test compares each with what it does when a person sends it.
-- That an older logbook's files open with every entry, even if a script's correction made a match in it, and with the same sheet but for names that are now one pilot. src/old_logbook holds one, src/old_names and src/old_names_paired such names, src/old_takeoff a takeoff from before there were tows, and src/old_tow a tow from before its program could withdraw it.
+- That an older logbook's files open with every entry, even if a script's correction made a match in it, and with the same sheet but for names that are now one pilot. test/old_logbooks has five that earlier versions wrote.
 - The command line, its times and its UTF-8, and the rest of the sheet: its other columns, its changes, its flight times and sums, and that nothing is listed twice.
 - That nothing panics. Some indexes and sums are checked at run time, and a failed check ends the program.

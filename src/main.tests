@@ -316,16 +316,37 @@ fn form(arguments: Str) -> Text {
   said(arguments)
 }
 
-// An earlier version wrote these files, and the zeros that it reserved have been cut off. In the
-// last entry, the treasurer makes a match by correcting a pilot.
-const old_logbook = embed "old_logbook/"
+// Earlier versions wrote these files, and the zeros that they reserved have been cut off.
+const old_logbooks = embed "../test/old_logbooks/"
+
+// Each is a folder of test/old_logbooks.
+type OldLogbook =
+  // In the last entry, the treasurer makes a match by correcting a pilot.
+  | script_made_a_match
+  // From the last version without tows. It holds K8's takeoff at 23:59 on 4 January.
+  | before_tows
+  // From the last version in which only a person withdrew. It holds K8's takeoff, the form's tow,
+  // and the treasurer's correction of that tow's height.
+  | before_own_withdrawals
+  // From the last version that took Yılmaz and YILMAZ for two pilots. It holds a takeoff by one, a
+  // tow by the other, and a landing.
+  | two_spellings
+  // The same, after the screen has sent `pair 2 3`.
+  | two_spellings_paired
+
+fn restart_with(logbook: OldLogbook) {
+  main_host().kill()
+  for (path, contents) in old_logbooks {
+    name = path.strip_prefix("{logbook.name}/") else continue
+    write_file("club/{name}", contents)
+  }
+
+  main_host().start()
+}
 
 test "a logbook in which a script made a match still opens, with the same sheet" {
   with_daemon(() => {
-    main_host().kill()
-    for (name, contents) in old_logbook { write_file("club/{name}", contents) }
-    main_host().start()
-
+    restart_with(:script_made_a_match)
     expect treasurer("correct 1 --id c --pilot Bob --reason billing")
       == "0 entry 3 was already recorded: LS8's flight 1 has landed"
     expect run_command("entries").stdout.lines().size == 3
@@ -669,16 +690,11 @@ test "the form corrects a paired tow's height, and the flight stays closed" {
   })
 }
 
-// The last version without tows wrote these files. They hold K8's takeoff at 23:59 on 4 January.
-const old_takeoff = embed "old_takeoff/"
-
 test "a tow is billed on its flight's day, even if an earlier version logged the takeoff" {
   is_old = each(false, true)
   with_daemon(() => {
     if is_old {
-      main_host().kill()
-      for (name, contents) in old_takeoff { write_file("club/{name}", contents) }
-      main_host().start()
+      restart_with(:before_tows)
     } else {
       _ = screen("takeoff K8 2027-01-04T23:59 --id a")
     }
@@ -823,17 +839,11 @@ test "withdrawing a tow that has landed by itself leaves its landing for a perso
   })
 }
 
-// The last version in which only a person withdrew wrote these files. They hold the three entries
-// that the test below otherwise sends.
-const old_tow = embed "old_tow/"
-
 test "a tow is its sender's, whoever has corrected it and whichever version logged it" {
   is_old = each(false, true)
   with_daemon(() => {
     if is_old {
-      main_host().kill()
-      for (name, contents) in old_tow { write_file("club/{name}", contents) }
-      main_host().start()
+      restart_with(:before_own_withdrawals)
     } else {
       _ = seen("takeoff", "10:00")
       _ = tow_at("10:01", "a")
@@ -929,20 +939,10 @@ test "a landing closes a flight that spells its pilot another way, but not anoth
   })
 }
 
-// The last version that took Yılmaz and YILMAZ for two pilots wrote these files, with the entries
-// of `fly_towed`. In the second, the screen has then sent `pair 2 3`.
-const old_names = embed "old_names/"
-const old_names_paired = embed "old_names_paired/"
-
 test "an older logbook's names are compared in the same way, and its pairings stand" {
   is_paired = each(false, true)
   with_daemon(() => {
-    main_host().kill()
-    for (name, contents) in if is_paired { old_names_paired[..] } else { old_names[..] } {
-      write_file("club/{name}", contents)
-    }
-
-    main_host().start()
+    restart_with(if is_paired { :two_spellings_paired } else { :two_spellings })
     if is_paired {
       expect screen("pair 2 3 --id b")
         == "0 entry 4 was already recorded: K8's flight 2 has landed, and it has 1 other flight open"
