@@ -29,7 +29,7 @@ const approved = `
   ]}
   `
 
-fn with_daemon(scene: fn()) {
+pub fn with_daemon(scene: fn()) {
   for name in ["screen", "accounts", "form", "/bin/sh"] {
     Exec.register(name, Script { steps: [:sleep(1000h)] })
   }
@@ -48,8 +48,68 @@ fn with_daemon(scene: fn()) {
   )
 }
 
+// Earlier versions wrote these files, and the zeros that they reserved have been cut off.
+const old_logbooks = embed "../test/old_logbooks/"
+
+// Each is a folder of test/old_logbooks.
+pub type OldLogbook =
+  // In the last entry, the treasurer makes a match by correcting a pilot.
+  | script_made_a_match
+  // From the last version without tows. It holds K8's takeoff at 23:59 on 4 January.
+  | before_tows
+  // From the last version in which only a person withdrew. It holds K8's takeoff, the form's tow,
+  // and the treasurer's correction of that tow's height.
+  | before_own_withdrawals
+  // From the last version that took Yılmaz and YILMAZ for two pilots. It holds a takeoff by one, a
+  // tow by the other, and a landing.
+  | two_spellings
+  // The same, after the screen has sent `pair 2 3`.
+  | two_spellings_paired
+
+pub fn restart_with(logbook: OldLogbook) {
+  main_host().kill()
+  for (path, contents) in old_logbooks {
+    name = path.strip_prefix("{logbook.name}/") else continue
+    write_file("club/{name}", contents)
+  }
+
+  main_host().start()
+}
+
+// Runs a command, and returns its exit code and all that it printed.
+pub fn said(arguments: Str) -> Text {
+  result = run_command(arguments)
+  "{result.exit_code} {result.stdout}{result.stderr}".trim()
+}
+
+// These three run a command as one of the approved programs. Later calls are that program's too.
+pub fn screen(arguments: Str) -> Text {
+  Callers.position = 0
+  said(arguments)
+}
+
+pub fn treasurer(arguments: Str) -> Text {
+  Callers.position = 1
+  said(arguments)
+}
+
+pub fn form(arguments: Str) -> Text {
+  Callers.position = 2
+  said(arguments)
+}
+
+// The screen's report of a takeoff or a landing of K8 on 5 January.
+pub fn seen(kind: Str, time: Str, options: Str = "") -> Text {
+  screen("{kind} K8 2027-01-05T{time} --id {kind}-{time} {options}")
+}
+
+// The form's report of a tow of K8 on 5 January.
+pub fn tow_at(time: Str, id: Str) -> Text {
+  form("tow K8 2027-01-05T{time} --tug G-TUG --height 2000 --id {id}")
+}
+
 // Sends the pieces on one connection, and returns the reply.
-fn exchange(pieces: [Str]) -> Text {
+pub fn exchange(pieces: [Str]) -> Text {
   main_host().run_function(() => {
     connection = net.connect_at("club/socket") catch e { panic("{e}") }
     for piece in pieces {
@@ -62,8 +122,36 @@ fn exchange(pieces: [Str]) -> Text {
   })
 }
 
-const takeoff_line =
+pub const takeoff_line =
   `{"id":"t1","action":{"type":"takeoff","glider":"K8","at":"2027-03-01T08:00:00Z"}}`
+
+pub fn entry_count() -> Int { run_command("entries").stdout.lines().size }
+
+pub fn times_listed(id: Str) -> Int {
+  listing = run_command("entries")
+  expect listing.exit_code == 0
+  listing.stdout.count("\"id\":\"{id}\"")
+}
+
+// The rows under one heading of the sheet for 5 January, with one space between columns.
+pub fn rows_under(heading: Str) -> List<Text> {
+  sections = run_command("sheet 2027-01-05").stdout
+  section =
+    sections.split_text("\n\n").first_where(text => text.starts_with(heading)) else return []
+  section.lines()[2..].map(row => row.words().list().join(" "))
+}
+
+pub fn open_numbers() -> List<Text> { rows_under("UNACCOUNTED").map(row => copy row.cut(' ').0) }
+
+// The treasurer's list up to 5 January, after its header.
+pub fn billed(from: Str = "2027-01-05") -> List<Text> {
+  result = run_command("tows {from} 2027-01-05")
+  lines = result.stdout.lines()
+  expect result.exit_code == 0 and lines[0] == "date,time,tow,flight,glider,pilot,tug,height,state"
+  lines[1..].map(line => copy line)
+}
+
+pub const left_to_a_person = "1 logbook: refused: a person has to make this correction"
 
 test "an entry is stamped with the program that its caller descends from" {
   with_daemon(() => {
@@ -127,11 +215,6 @@ test "a second daemon doesn't start" {
       == CommandResult { exit_code: 1, stderr: "logbook: another daemon is using club\n" }
     expect exchange([takeoff_line + "\n"]).contains("recorded")
   })
-}
-
-fn said(arguments: Str) -> Text {
-  result = run_command(arguments)
-  "{result.exit_code} {result.stdout}{result.stderr}".trim()
 }
 
 test "the client sends each kind of entry" {
@@ -261,12 +344,6 @@ test "the list of entries has who sent each one" {
   })
 }
 
-fn times_listed(id: Str) -> Int {
-  listing = run_command("entries")
-  expect listing.exit_code == 0
-  listing.stdout.count("\"id\":\"{id}\"")
-}
-
 test "whatever fails, an acknowledged entry is kept, and a retry doesn't double it" {
   set_time_limit(120s)
   with_daemon(() => {
@@ -301,55 +378,12 @@ test "a caller whose ancestry can't be confirmed gets nothing in" {
   })
 }
 
-fn screen(arguments: Str) -> Text {
-  Callers.position = 0
-  said(arguments)
-}
-
-fn treasurer(arguments: Str) -> Text {
-  Callers.position = 1
-  said(arguments)
-}
-
-fn form(arguments: Str) -> Text {
-  Callers.position = 2
-  said(arguments)
-}
-
-// Earlier versions wrote these files, and the zeros that they reserved have been cut off.
-const old_logbooks = embed "../test/old_logbooks/"
-
-// Each is a folder of test/old_logbooks.
-type OldLogbook =
-  // In the last entry, the treasurer makes a match by correcting a pilot.
-  | script_made_a_match
-  // From the last version without tows. It holds K8's takeoff at 23:59 on 4 January.
-  | before_tows
-  // From the last version in which only a person withdrew. It holds K8's takeoff, the form's tow,
-  // and the treasurer's correction of that tow's height.
-  | before_own_withdrawals
-  // From the last version that took Yılmaz and YILMAZ for two pilots. It holds a takeoff by one, a
-  // tow by the other, and a landing.
-  | two_spellings
-  // The same, after the screen has sent `pair 2 3`.
-  | two_spellings_paired
-
-fn restart_with(logbook: OldLogbook) {
-  main_host().kill()
-  for (path, contents) in old_logbooks {
-    name = path.strip_prefix("{logbook.name}/") else continue
-    write_file("club/{name}", contents)
-  }
-
-  main_host().start()
-}
-
 test "a logbook in which a script made a match still opens, with the same sheet" {
   with_daemon(() => {
     restart_with(:script_made_a_match)
     expect treasurer("correct 1 --id c --pilot Bob --reason billing")
       == "0 entry 3 was already recorded: LS8's flight 1 has landed"
-    expect run_command("entries").stdout.lines().size == 3
+    expect entry_count() == 3
     expect said("sheet 2027-01-05") == """
       0 Flight sheet for 2027-01-05
 
@@ -371,14 +405,6 @@ test "a logbook in which a script made a match still opens, with the same sheet"
     expect screen("takeoff K8 2027-01-05T16:00 --id d")
       == "0 entry 4 recorded: K8's flight 4 is open"
   })
-}
-
-// The rows under one heading of the sheet for 5 January, with one space between columns.
-fn rows_under(heading: Str) -> List<Text> {
-  sections = run_command("sheet 2027-01-05").stdout
-  section =
-    sections.split_text("\n\n").first_where(text => text.starts_with(heading)) else return []
-  section.lines()[2..].map(row => row.words().list().join(" "))
 }
 
 test "a held landing needs attention, even when every flight has landed" {
@@ -447,15 +473,13 @@ test "a script's late landing may fill a gap, and so clear a doubt" {
   })
 }
 
-const left_to_a_person = "1 logbook: refused: a person has to make this correction"
-
 test "a script can't mark a glider as home by correcting a pilot" {
   with_daemon(() => {
     _ = screen("takeoff LS8 2027-01-05T14:00 --id a --pilot Ann")
     _ = screen("landing LS8 2027-01-05T15:00 --id b --pilot Bob")
     expect treasurer("correct 1 --id c --pilot Bob --reason billing").starts_with(left_to_a_person)
     expect treasurer("correct 2 --id d --pilot Ann --reason billing").starts_with(left_to_a_person)
-    expect run_command("entries").stdout.lines().size == 2
+    expect entry_count() == 2
     expect rows_under("UNACCOUNTED") == ["1 LS8 Ann 14:00 screen"]
     expect rows_under("LANDINGS") == ["2 LS8 Bob 15:00 screen the takeoff names another pilot"]
     expect run_command("sheet 2027-01-05").exit_code == 4
@@ -510,11 +534,6 @@ test "of two corrections at once that would together make a match, one is refuse
   })
 }
 
-// The form's report of a tow of K8 on 5 January.
-fn tow_at(time: Str, id: Str) -> Text {
-  form("tow K8 2027-01-05T{time} --tug G-TUG --height 2000 --id {id}")
-}
-
 test "a tow with no takeoff is a flight of its own" {
   with_daemon(() => {
     expect tow_at("11:00", "a") == "0 entry 1 recorded: K8's flight 1 is open"
@@ -545,21 +564,6 @@ test "a tow's tug and height are checked before it's sent" {
     )
   })
 }
-
-// The screen's report of a takeoff or a landing of K8 on 5 January.
-fn seen(kind: Str, time: Str, options: Str = "") -> Text {
-  screen("{kind} K8 2027-01-05T{time} --id {kind}-{time} {options}")
-}
-
-// The treasurer's list up to 5 January, after its header.
-fn billed(from: Str = "2027-01-05") -> List<Text> {
-  result = run_command("tows {from} 2027-01-05")
-  lines = result.stdout.lines()
-  expect result.exit_code == 0 and lines[0] == "date,time,tow,flight,glider,pilot,tug,height,state"
-  lines[1..].map(line => copy line)
-}
-
-fn open_numbers() -> List<Text> { rows_under("UNACCOUNTED").map(row => copy row.cut(' ').0) }
 
 test "a tow and its takeoff are one flight, wherever the tow comes" {
   (position, flight) = each(
@@ -604,7 +608,7 @@ test "a tow and its takeoff that are sent at once are one flight" {
     ]
     replies = simulate(only: [], () => tasks.map_index(4, i => said(sends[i % 2])))
     expect replies.all(reply => reply.starts_with("0 entry "))
-    expect run_command("entries").stdout.lines().size == 2 and open_numbers().size == 1
+    expect entry_count() == 2 and open_numbers().size == 1
   })
 }
 
@@ -652,7 +656,7 @@ test "only a person's correction makes a join" {
 
     correction = "correct 2 --id b --time 2027-01-05T10:03:00 --reason watch"
     expect form(correction) == "{left_to_a_person}, since it would join a tow to a takeoff"
-    expect run_command("entries").stdout.lines().size == 3
+    expect entry_count() == 3
     expect screen(correction) == "0 entry 4 recorded: K8's flight 1 has landed"
     expect rows_under("Flights") == ["1 K8 - 10:00 screen 10:45 3 screen 0:45"]
   })
@@ -721,8 +725,6 @@ test "there's no list for bad dates, or from the wrong folder" {
       .starts_with("1 logbook: the logbook in")
   })
 }
-
-fn entry_count() -> Int { run_command("entries").stdout.lines().size }
 
 const tow_is_gone =
   "1 logbook: refused: entry 2 isn't a takeoff, a tow or a landing, or was withdrawn"
