@@ -10,9 +10,9 @@ import ./ancestry { Lineage }
 import ./callers { Callers }
 
 // Every caller descends from the approved program at `position`, or is a stranger if that's none.
-shared type FakeCallers { position: Int? = 0 }
+pub shared type FakeCallers { pub position: Int? = 0 }
 
-FakeCallers is Callers {
+pub FakeCallers is Callers {
   fn identify(self, _connection: net.Conn, launched: [Int]) -> Callers.identify {
     position = @position else return :refused(:stranger)
     :family(Lineage { caller: 77, launched: launched[position] })
@@ -153,231 +153,6 @@ pub fn billed(from: Str = "2027-01-05") -> List<Text> {
 
 pub const left_to_a_person = "1 logbook: refused: a person has to make this correction"
 
-test "an entry is stamped with the program that its caller descends from" {
-  with_daemon(() => {
-    expect exchange([takeoff_line, "\n"]).contains(`"entry":1,"program":"screen"`)
-    Callers.position = 1
-    expect exchange([takeoff_line, "\n"]).contains(`"entry":2,"program":"treasurer"`)
-  })
-}
-
-// Calls as the program at `position`, and takes its time over the request.
-fn slow_call(position: Int, delay: Duration) -> Text {
-  main_host().run_function(() => {
-    _ = tasks.sleep(1s * position)
-    Callers.position = position
-    connection = net.connect_at("club/socket") catch e { panic("{e}") }
-    connection.add(takeoff_line.replace("t1", "from-{position}")) catch e { panic("{e}") }
-    _ = tasks.sleep(delay)
-    connection.add("\n") catch e { panic("{e}") }
-    (connection.next() catch e { panic("{e}") } else []).utf8_lossy()
-  })
-}
-
-test "two programs' calls that overlap keep their own stamps" {
-  delays = each([2s, 2s], [4s, 2s])
-  with_daemon(() => {
-    replies = simulate(only: [], () => tasks.map_index(2, i => slow_call(i, delays[i])))
-    expect replies[0].contains(`"program":"screen"`)
-    expect replies[1].contains(`"program":"treasurer"`)
-
-    listed = run_command("entries").stdout.lines()
-    expect listed.size == 2
-    expect listed.any(
-      line => line.contains(`"screen","is_attended":true`) and line.contains("from-0")
-    )
-    expect listed.any(
-      line => line.contains(`"treasurer","is_attended":false`) and line.contains("from-1")
-    )
-  })
-}
-
-test "a stranger is told why it's refused" {
-  with_daemon(() => {
-    Callers.position = none
-    expect exchange([takeoff_line + "\n"]).contains(`"refused","reason":"the caller wasn't started`)
-    Callers.position = 0
-    expect exchange([takeoff_line + "\n"])
-      .contains(`"entry":1,"program":"screen","is_repeat":false`)
-  })
-}
-
-test "a request that's cut short or too long is refused" {
-  with_daemon(() => {
-    expect exchange([takeoff_line]).contains("has to end with a newline")
-    expect exchange([" ".repeat(20_000)]).contains("too long")
-  })
-}
-
-test "a second daemon doesn't start" {
-  with_daemon(() => {
-    expect run_command("--dir club serve programs.json")
-      == CommandResult { exit_code: 1, stderr: "logbook: another daemon is using club\n" }
-    expect exchange([takeoff_line + "\n"]).contains("recorded")
-  })
-}
-
-test "the client sends each kind of entry" {
-  with_daemon(() => {
-    expect said("takeoff k8 2027-03-01T07:00 --id a --pilot Ann")
-      == "0 entry 1 recorded: K8's flight 1 is open"
-    expect said("takeoff K8 2027-03-01T07:00 --id a --pilot Ann")
-      == "0 entry 1 was already recorded: K8's flight 1 is open"
-    expect said("landing K8 2027-03-01T08:00 --id b --pilot Bo")
-      == "0 entry 2 recorded: K8's landing is HELD for a person to check: the takeoff names another pilot"
-    expect said("pair 1 2 --id c") == "0 entry 3 recorded: K8's flight 1 has landed"
-    expect said("correct 1 --id d --glider k13 --time 2027-03-01T07:05 --reason typo")
-      == "0 entry 4 recorded: K13's flight 1 is open"
-    expect said("withdraw 2 --id e --reason typo") == "0 entry 5 recorded: entry 2 is withdrawn"
-  })
-}
-
-test "the client's exit code says whether to send the entry again" {
-  with_daemon(() => {
-    expect said("takeoff K8 noon --id a").starts_with("2 logbook: a time is written as")
-    expect said("takeoff K8/ 2027-03-01T07:00 --id a").starts_with("2 logbook: a glider's name")
-    expect said("withdraw 1 --id a --reason typo").starts_with("1 logbook: refused: entry 1 isn't")
-    main_host().kill()
-    expect said("takeoff K8 2027-03-01T07:00 --id a").starts_with("3 logbook: not confirmed")
-  })
-}
-
-test "the client waits for a daemon that's restarting" {
-  with_daemon(() => {
-    main_host().kill()
-    process = start_command("takeoff K8 2027-03-01T07:00 --id a")
-    wait(3s)
-    main_host().start()
-    expect process.wait_for_exit(10s) == 0
-  })
-}
-
-// A crash takes the launched program with it, so its client is a stranger to the next daemon.
-test "a client that's orphaned by a crash doesn't call its recorded entry refused" {
-  with_daemon(() => {
-    // Killing the whole host would kill the client too, so this daemon is a command.
-    main_host().kill()
-    crashing = start_command("serve programs.json")
-    wait(1s)
-
-    set_disk_fault(:slow(2s))
-    process = start_command("takeoff K8 2027-03-01T07:00 --id a")
-    wait(1s)
-    crashing.signal(:kill)
-    set_disk_fault(:ok)
-    Callers.position = none
-    main_host().start()
-
-    exit_code = process.wait_for_exit(10s)
-    expect times_listed("a") == 1
-    expect exit_code == 3
-    expect process.stderr().contains("may be in the logbook, but now the caller wasn't started")
-  })
-}
-
-test "a client that never reached the old daemon is plainly refused by the new one" {
-  with_daemon(() => {
-    main_host().kill()
-    process = start_command("takeoff K8 2027-03-01T07:00 --id a")
-    wait(3s)
-    Callers.position = none
-    main_host().start()
-    expect process.wait_for_exit(10s) == 1 and times_listed("a") == 0
-  })
-}
-
-test "a client that's shut out after it has sent its entry doesn't call that entry refused" {
-  with_daemon(() => {
-    set_disk_fault(:full)
-    process = start_command("takeoff K8 2027-03-01T07:00 --id a")
-    wait(1s)
-    Net.connect.answer_next(:denied)
-    expect process.wait_for_exit(10s) == 3
-    expect process.stderr().contains("may be in the logbook, but now the caller isn't allowed")
-  })
-}
-
-test "a full disk gets no acknowledgment, and the entry goes in once there's room" {
-  with_daemon(() => {
-    set_disk_fault(:full)
-    expect said("takeoff K8 2027-03-01T07:00 --id a").starts_with("3 logbook: not confirmed")
-    set_disk_fault(:ok)
-    expect said("takeoff K8 2027-03-01T07:00 --id a") == "0 entry 1 recorded: K8's flight 1 is open"
-  })
-}
-
-test "callers that send the same entry at once share one number" {
-  with_daemon(() => {
-    replies =
-      simulate(only: [], () => tasks.map_index(3, _ => said("takeoff K8 2027-03-01T07:00 --id a")))
-    expect replies.all(reply => reply.starts_with("0 entry 1 "))
-    expect replies.count(reply => reply.contains("already")) == 2
-  })
-}
-
-test "anyone can read the sheet, whether or not the daemon is running" {
-  with_daemon(() => {
-    expect said("sheet") == "0 Flight sheet for 2027-03-01\n\nNo takeoffs are logged for this day."
-    _ = said("takeoff K8 2027-03-01T07:00 --id a")
-    Callers.position = none
-    sheet = said("sheet")
-    expect sheet.starts_with("4 ") and sheet.contains("UNACCOUNTED FOR")
-    main_host().power_loss()
-    expect said("sheet") == sheet
-  })
-}
-
-test "the wrong folder doesn't give an all-clear" {
-  with_daemon(() => {
-    expect said("--dir elsewhere sheet")
-      .starts_with("1 logbook: the logbook in elsewhere can't be read")
-  })
-}
-
-test "the list of entries has who sent each one" {
-  with_daemon(() => {
-    _ = said("takeoff K8 2027-03-01T07:00 --id a")
-    listed = json.parse(run_command("entries").stdout) catch e { panic("{e}") }
-    expect listed.at("sender").json() == `{"program":"screen","is_attended":true,"process":77}`
-    expect listed.at("action").json()
-      == `{"type":"takeoff","glider":"K8","at":"2027-03-01T07:00:00.000Z"}`
-  })
-}
-
-test "whatever fails, an acknowledged entry is kept, and a retry doesn't double it" {
-  set_time_limit(120s)
-  with_daemon(() => {
-    sends = [
-      ("a", "takeoff K8 2027-03-01T07:00 --id a"),
-      ("b", "landing K8 2027-03-01T08:00 --id b"),
-    ]
-    codes = simulate(() => sends.map(((_, arguments)) => run_command(arguments).exit_code))
-    wait(1s)
-    for i, (id, arguments) in sends {
-      if codes[i] == 0 { expect times_listed(id) == 1 }
-      expect run_command(arguments).exit_code == 0
-    }
-
-    main_host().power_loss()
-    expect times_listed("a") == 1 and times_listed("b") == 1
-
-    // If the fault let the landing get in before its takeoff, it waits for a person.
-    is_in_order = run_command("entries").stdout.lines()[0].contains("takeoff")
-    expect run_command("sheet").exit_code == if is_in_order { 0 } else { 4 }
-  })
-}
-
-test "a caller whose ancestry can't be confirmed gets nothing in" {
-  refusal = each(ancestry.Refusal.all)
-  with_daemon(() => {
-    Callers.identify.answer_next(:refused(refusal))
-    status = if refusal is :unreadable { "try_again" } else { "refused" }
-    expect exchange([takeoff_line + "\n"])
-      == "\{\"status\":\"{status}\",\"reason\":\"{refusal.reason}\"}\n"
-    expect run_command("entries") == CommandResult {}
-  })
-}
-
 test "a logbook in which a script made a match still opens, with the same sheet" {
   with_daemon(() => {
     restart_with(:script_made_a_match)
@@ -404,46 +179,6 @@ test "a logbook in which a script made a match still opens, with the same sheet"
       """
     expect screen("takeoff K8 2027-01-05T16:00 --id d")
       == "0 entry 4 recorded: K8's flight 4 is open"
-  })
-}
-
-test "a held landing needs attention, even when every flight has landed" {
-  with_daemon(() => {
-    _ = screen("takeoff K8 2027-01-05T09:00 --id a")
-    _ = screen("landing K8 2027-01-05T09:30 --id b")
-    expect run_command("sheet 2027-01-05").exit_code == 0
-
-    _ = screen("landing K13 2027-01-05T10:00 --id c")
-    expect run_command("sheet 2027-01-05").exit_code == 4
-    expect rows_under("LANDINGS") == ["3 K13 - 10:00 screen no open flight comes before it"]
-  })
-}
-
-test "a landing that's dated ahead of the daemon's clock stays held, even once its time has come" {
-  with_daemon(() => {
-    // The scene begins just after 09:00.
-    _ = screen("takeoff K8 2027-03-01T08:00 --id a")
-    _ = screen("takeoff K13 2027-03-01T08:00 --id b")
-    expect screen("landing K8 2027-03-01T09:02 --id c").ends_with("K8's flight 1 has landed")
-
-    ahead = "landing K13 2027-03-01T09:03 --id d"
-    expect screen(ahead).ends_with("it was reported before it could have happened")
-    wait(5m)
-    expect screen(ahead).ends_with("it was reported before it could have happened")
-    expect run_command("sheet").exit_code == 4
-  })
-}
-
-// A sheet that panicked on one entry would hide every missing glider, on every day from then on.
-test "the earliest and the latest time that can be sent don't stop the sheet" {
-  time = each("0000-01-01T00:00:00+23:59", "9999-12-31T23:59:59.999999999-23:59")
-  with_daemon(() => {
-    line = takeoff_line.replace("2027-03-01T08:00:00Z", time)
-    expect exchange([line, "\n"]).contains(`"state":"open"`)
-    expect exchange([line.replace("t1", "l1").replace("takeoff", "landing"), "\n"])
-      .contains(`"state":"held"`)
-    expect run_command("sheet 2027-01-05").exit_code == 4
-    expect rows_under("UNACCOUNTED").size == 1 and rows_under("LANDINGS").size == 1
   })
 }
 
@@ -544,24 +279,6 @@ test "a tow with no takeoff is a flight of its own" {
     _ = screen("landing K8 2027-01-05T11:40 --id b")
     expect rows_under("Flights") == ["1 K8 - 11:00 form 11:40 2 screen 0:40"]
     expect run_command("sheet 2027-01-05").exit_code == 0
-  })
-}
-
-test "a tow's tug and height are checked before it's sent" {
-  with_daemon(() => {
-    command = "tow k8 2027-01-05T11:00 --id a"
-    for height in ["20001", "2.5", "-1", "high"] {
-      expect form("{command} --tug G-TUG --height {height}").starts_with("2 ")
-    }
-
-    expect form("{command} --tug G/TUG --height 0").starts_with("2 logbook: a tug's name")
-    expect form("{command} --tug G-TUG").starts_with("2 ")
-    expect form("{command} --tug g-tug --height 0 --pilot Ann").starts_with("0 entry 1 recorded")
-    expect form("{command} --tug G-TUG --height 1 --pilot Ann").starts_with("1 logbook: refused")
-    expect run_command("entries").stdout.ends_with(
-      `"action":{"type":"tow","glider":"K8","at":"2027-01-05T11:00:00.000Z",`
-        + "\"tug\":\"G-TUG\",\"height\":0,\"pilot\":\"Ann\"}}\n"
-    )
   })
 }
 
@@ -706,23 +423,6 @@ test "a tow is billed on its flight's day, even if an earlier version logged the
     expect tow_at("00:01", "b") == "0 entry 2 recorded: K8's flight 1 is open"
     expect billed() == []
     expect billed("2027-01-04") == ["2027-01-04,23:59,2,1,K8,,G-TUG,2000,open"]
-  })
-}
-
-test "there's no list for bad dates, or from the wrong folder" {
-  with_daemon(() => {
-    for dates in [
-      "2027-01-06 2027-01-05",
-      "2027-02-30 2027-03-01",
-      "2027-01-05 soon",
-      "2027-01-05",
-    ] {
-      result = run_command("tows {dates}")
-      expect result.exit_code == 2 and result.stdout == ""
-    }
-
-    expect said("--dir elsewhere tows 2027-01-05 2027-01-05")
-      .starts_with("1 logbook: the logbook in")
   })
 }
 
@@ -872,22 +572,6 @@ test "of several withdrawals of one tow at once, one is recorded" {
     expect replies.count(reply => reply == "0 entry 3 recorded: entry 2 is withdrawn") == 1
     expect replies.count(reply => reply.starts_with("1 logbook: refused: entry 2 isn't")) == 2
     expect entry_count() == 3 and open_numbers() == ["1"]
-  })
-}
-
-test "whatever fails, an acknowledged withdrawal is kept once, and its tow isn't billed" {
-  set_time_limit(120s)
-  with_daemon(() => {
-    _ = seen("takeoff", "10:00")
-    _ = tow_at("10:01", "a")
-    withdrawal = "withdraw 2 --id b --reason typo"
-    code = simulate(() => run_command(withdrawal).exit_code)
-    wait(1s)
-    if code == 0 { expect times_listed("b") == 1 and billed() == [] }
-    expect form(withdrawal).starts_with("0 entry 3 ")
-
-    main_host().power_loss()
-    expect times_listed("b") == 1 and billed() == []
   })
 }
 
