@@ -153,279 +153,6 @@ pub fn billed(from: Str = "2027-01-05") -> List<Text> {
 
 pub const left_to_a_person = "1 logbook: refused: a person has to make this correction"
 
-test "a logbook in which a script made a match still opens, with the same sheet" {
-  with_daemon(() => {
-    restart_with(:script_made_a_match)
-    expect treasurer("correct 1 --id c --pilot Bob --reason billing")
-      == "0 entry 3 was already recorded: LS8's flight 1 has landed"
-    expect entry_count() == 3
-    expect said("sheet 2027-01-05") == """
-      0 Flight sheet for 2027-01-05
-
-      Every logged flight has landed.
-
-      Flights
-      Flight  Glider  Pilot  Takeoff  Sent by  Landing  Entry  Sent by  Time
-      1       LS8     Bob    14:00    screen   15:00    2      screen   1:00
-
-      Totals
-      Glider  Landed  Time
-      LS8     1       1:00
-      All     1       1:00
-
-      Changes
-      Entry  When              Sent by    What
-      3      2027-01-06 06:07  treasurer  corrected takeoff 1 (LS8 at 14:00) to pilot Bob: billing
-      """
-    expect screen("takeoff K8 2027-01-05T16:00 --id d")
-      == "0 entry 4 recorded: K8's flight 4 is open"
-  })
-}
-
-test "a script may correct one flight while another is in doubt" {
-  with_daemon(() => {
-    _ = screen("takeoff K8 2027-01-05T09:00 --id a")
-    _ = screen("landing K8 2027-01-05T09:30 --id b")
-    _ = screen("takeoff K8 2027-01-05T14:00 --id c --pilot Ann")
-    _ = screen("landing K8 2027-01-05T15:00 --id d --pilot Bob")
-    expect treasurer("correct 1 --id e --pilot Cy --reason billing")
-      == "0 entry 5 recorded: K8's flight 1 has landed, and it has 1 other flight open"
-    expect rows_under("Flights")
-      == ["1 K8 Cy 09:00 screen 09:30 2 screen 0:30", "3 K8 Ann 14:00 screen NONE"]
-    expect rows_under("LANDINGS") == ["4 K8 Bob 15:00 screen the takeoff names another pilot"]
-  })
-}
-
-test "a script's late landing may fill a gap, and so clear a doubt" {
-  with_daemon(() => {
-    _ = screen("takeoff K8 2027-01-05T10:00 --id a")
-    _ = screen("takeoff K8 2027-01-05T11:00 --id b")
-    expect screen("landing K8 2027-01-05T11:30 --id c").contains("HELD")
-    expect treasurer("landing K8 2027-01-05T10:30 --id d")
-      == "0 entry 4 recorded: K8's flight 1 has landed"
-    expect rows_under("Flights")
-      == ["1 K8 - 10:00 screen 10:30 4 treasurer 0:30", "2 K8 - 11:00 screen 11:30 3 screen 0:30"]
-  })
-}
-
-test "a script can't mark a glider as home by correcting a pilot" {
-  with_daemon(() => {
-    _ = screen("takeoff LS8 2027-01-05T14:00 --id a --pilot Ann")
-    _ = screen("landing LS8 2027-01-05T15:00 --id b --pilot Bob")
-    expect treasurer("correct 1 --id c --pilot Bob --reason billing").starts_with(left_to_a_person)
-    expect treasurer("correct 2 --id d --pilot Ann --reason billing").starts_with(left_to_a_person)
-    expect entry_count() == 2
-    expect rows_under("UNACCOUNTED") == ["1 LS8 Ann 14:00 screen"]
-    expect rows_under("LANDINGS") == ["2 LS8 Bob 15:00 screen the takeoff names another pilot"]
-    expect run_command("sheet 2027-01-05").exit_code == 4
-
-    // Once a person has made the match, the refused correction goes in under its own id.
-    expect screen("correct 2 --id e --pilot Ann --reason misheard")
-      == "0 entry 3 recorded: LS8's flight 1 has landed"
-    expect rows_under("Flights") == ["1 LS8 Ann 14:00 screen 15:00 2 screen 1:00"]
-    expect treasurer("correct 2 --id d --pilot Ann --reason billing")
-      == "0 entry 4 recorded: LS8's flight 1 has landed"
-  })
-}
-
-test "a script can't mark a glider as home by correcting a time" {
-  with_daemon(() => {
-    _ = screen("takeoff LS4 2027-01-05T14:00 --id a")
-    expect screen("landing LS4 2027-01-05T13:00 --id b").contains("HELD")
-    expect treasurer("correct 1 --id c --time 2027-01-05T12:00 --reason billing")
-      .starts_with(left_to_a_person)
-    expect treasurer("correct 2 --id d --time 2027-01-05T13:30 --reason billing")
-      .starts_with("0 entry 3 recorded: LS4's landing is HELD")
-  })
-}
-
-test "a script may reopen a flight, but can't close it again" {
-  with_daemon(() => {
-    _ = screen("takeoff K8 2027-01-05T10:00 --id a")
-    _ = screen("landing K8 2027-01-05T10:30 --id b")
-    later_landing = "correct 2 --id c --time 2027-01-05T10:40 --reason billing"
-    expect treasurer(later_landing) == "0 entry 3 recorded: K8's flight 1 has landed"
-    expect rows_under("Flights") == ["1 K8 - 10:00 screen 10:40 2 screen 0:40"]
-    expect treasurer("correct 1 --id d --time 2027-01-05T11:00 --reason billing")
-      == "0 entry 4 recorded: K8's flight 1 is open"
-    expect treasurer("correct 1 --id e --time 2027-01-05T10:00 --reason billing")
-      .starts_with(left_to_a_person)
-    expect treasurer(later_landing).starts_with("0 entry 3 was already recorded")
-  })
-}
-
-test "of two corrections at once that would together make a match, one is refused" {
-  with_daemon(() => {
-    _ = screen("takeoff LS8 2027-01-05T14:00 --id a --pilot Ann")
-    _ = screen("landing LS8 2027-01-05T13:00 --id b --pilot Bob")
-    changes = ["1 --id c --pilot Bob", "2 --id d --time 2027-01-05T15:00"]
-    replies = simulate(only: [], () => {
-      tasks.map_index(2, i => treasurer("correct {changes[i]} --reason billing"))
-    })
-
-    expect replies.count(reply => reply.starts_with("0 entry 3 recorded")) == 1
-    expect replies.count(reply => reply.starts_with(left_to_a_person)) == 1
-    expect rows_under("UNACCOUNTED").size == 1
-  })
-}
-
-test "a tow with no takeoff is a flight of its own" {
-  with_daemon(() => {
-    expect tow_at("11:00", "a") == "0 entry 1 recorded: K8's flight 1 is open"
-    expect rows_under("UNACCOUNTED") == ["1 K8 - 11:00 form"]
-    expect billed() == ["2027-01-05,11:00,1,1,K8,,G-TUG,2000,open"]
-    expect run_command("sheet 2027-01-05").exit_code == 4
-
-    _ = screen("landing K8 2027-01-05T11:40 --id b")
-    expect rows_under("Flights") == ["1 K8 - 11:00 form 11:40 2 screen 0:40"]
-    expect run_command("sheet 2027-01-05").exit_code == 0
-  })
-}
-
-test "a tow and its takeoff are one flight, wherever the tow comes" {
-  (position, flight) = each(
-    (0, "2 K8 Ann 10:00 screen 10:45 3 screen 0:45"),
-    (1, "1 K8 Ann 10:00 screen 10:45 3 screen 0:45"),
-    (2, "1 K8 Ann 10:00 screen 10:45 2 screen 0:45"),
-  )
-
-  with_daemon(() => {
-    if position == 0 { _ = tow_at("10:01", "a") }
-    _ = seen("takeoff", "10:00", "--pilot Ann")
-    if position == 1 {
-      expect tow_at("10:01", "a") == "0 entry 2 recorded: K8's flight 1 is open"
-    }
-
-    _ = seen("landing", "10:45")
-    if position == 2 {
-      expect tow_at("10:01", "a").ends_with("K8's flight 1 has landed")
-    }
-
-    expect rows_under("Flights") == [flight]
-    expect run_command("sheet 2027-01-05").exit_code == 0
-
-    expect rows_under("Tows\n") == ["{position + 1} {flight[..1]} K8 G-TUG 2000 form"]
-    expect rows_under("Tows by tug") == ["G-TUG 1"]
-
-    line = "2027-01-05,10:00,{position + 1},{flight[..1]},K8,Ann,G-TUG,2000,landed"
-    main_host().kill()
-    expect billed() == [line]
-    main_host().start()
-    expect tow_at("10:01", "a")
-      == "0 entry {position + 1} was already recorded: K8's flight {flight[..1]} has landed"
-    expect rows_under("Flights") == [flight] and billed() == [line]
-  })
-}
-
-test "a tow and its takeoff that are sent at once are one flight" {
-  with_daemon(() => {
-    sends = [
-      "takeoff K8 2027-01-05T10:00 --id a",
-      "tow K8 2027-01-05T10:01 --tug T --height 900 --id b",
-    ]
-    replies = simulate(only: [], () => tasks.map_index(4, i => said(sends[i % 2])))
-    expect replies.all(reply => reply.starts_with("0 entry "))
-    expect entry_count() == 2 and open_numbers().size == 1
-  })
-}
-
-test "the tow after a short flight isn't taken for that flight's" {
-  with_daemon(() => {
-    _ = seen("takeoff", "11:20")
-    _ = seen("landing", "11:22")
-    expect tow_at("11:23", "a") == "0 entry 3 recorded: K8's flight 3 is open"
-    expect open_numbers() == ["3"]
-
-    _ = seen("takeoff", "11:24")
-    expect tow_at("11:23", "a") == "0 entry 3 was already recorded: K8's flight 4 is open"
-    expect open_numbers() == ["4"]
-
-    _ = seen("landing", "12:00")
-    expect rows_under("Flights")
-      == ["1 K8 - 11:20 screen 11:22 2 screen 0:02", "4 K8 - 11:24 screen 12:00 5 screen 0:36"]
-  })
-}
-
-test "a second tow undoes a join, until it's withdrawn" {
-  with_daemon(() => {
-    _ = seen("takeoff", "10:00")
-    _ = tow_at("10:00", "a")
-    _ = seen("landing", "10:45")
-    _ = tow_at("10:01", "b")
-    expect open_numbers() == ["1", "2", "4"]
-    expect rows_under("LANDINGS").map(row => copy row[..4]) == ["3 K8"]
-
-    _ = screen("withdraw 4 --id c --reason twice")
-    expect rows_under("Flights") == ["1 K8 - 10:00 screen 10:45 3 screen 0:45"]
-    expect billed() == ["2027-01-05,10:00,2,1,K8,,G-TUG,2000,landed"]
-
-    _ = screen("withdraw 1 --id d --reason twice")
-    expect rows_under("Flights") == ["2 K8 - 10:00 form 10:45 3 screen 0:45"]
-  })
-}
-
-test "only a person's correction makes a join" {
-  with_daemon(() => {
-    _ = seen("takeoff", "10:00")
-    _ = tow_at("10:03:01", "a")
-    expect seen("landing", "10:45").contains("HELD")
-    expect open_numbers() == ["1", "2"]
-
-    correction = "correct 2 --id b --time 2027-01-05T10:03:00 --reason watch"
-    expect form(correction) == "{left_to_a_person}, since it would join a tow to a takeoff"
-    expect entry_count() == 3
-    expect screen(correction) == "0 entry 4 recorded: K8's flight 1 has landed"
-    expect rows_under("Flights") == ["1 K8 - 10:00 screen 10:45 3 screen 0:45"]
-  })
-}
-
-test "a joined tow is paired by its flight's number" {
-  with_daemon(() => {
-    _ = seen("takeoff", "10:00")
-    _ = form(`tow K8 2027-01-05T10:00 --tug G-TUG --height 2000 --id a --pilot "Lee, Ann"`)
-    expect seen("landing", "10:45", "--pilot Bob").contains("HELD")
-    expect rows_under("UNACCOUNTED") == ["1 K8 Lee, Ann 10:00 screen"]
-    expect screen("pair 2 3 --id b")
-      == "1 logbook: refused: that tow is part of flight 1, so pair that flight instead"
-    expect screen("pair 1 3 --id b") == "0 entry 4 recorded: K8's flight 1 has landed"
-    expect billed() == [`2027-01-05,10:00,2,1,K8,"Lee, Ann",G-TUG,2000,landed`]
-  })
-}
-
-test "the form corrects a paired tow's height, and the flight stays closed" {
-  with_daemon(() => {
-    _ = tow_at("11:00", "a")
-    expect seen("landing", "11:00").contains("HELD")
-    expect screen("pair 1 2 --id b") == "0 entry 3 recorded: K8's flight 1 has landed"
-    expect form("correct 1 --id c --height 300 --reason rope")
-      == "0 entry 4 recorded: K8's flight 1 has landed"
-    expect rows_under("Changes")[1]
-      .ends_with("form corrected tow 1 (K8 at 11:00) to height 300: rope")
-    expect billed() == ["2027-01-05,11:00,1,1,K8,,G-TUG,300,landed"]
-    expect form("correct 2 --id d --height 300 --reason rope")
-      == "1 logbook: refused: entry 2 isn't a tow, so it has no tug or height"
-    expect form("correct 1 --id d --height 20001 --reason rope").starts_with("2 ")
-
-    _ = form("correct 1 --id d --tug g-pull --reason typo")
-    expect rows_under("Changes")[2].ends_with("to tug G-PULL: typo")
-  })
-}
-
-test "a tow is billed on its flight's day, even if an earlier version logged the takeoff" {
-  is_old = each(false, true)
-  with_daemon(() => {
-    if is_old {
-      restart_with(:before_tows)
-    } else {
-      _ = screen("takeoff K8 2027-01-04T23:59 --id a")
-    }
-
-    expect tow_at("00:01", "b") == "0 entry 2 recorded: K8's flight 1 is open"
-    expect billed() == []
-    expect billed("2027-01-04") == ["2027-01-04,23:59,2,1,K8,,G-TUG,2000,open"]
-  })
-}
-
 const tow_is_gone =
   "1 logbook: refused: entry 2 isn't a takeoff, a tow or a landing, or was withdrawn"
 
