@@ -28,23 +28,27 @@ const approved = `
   ]}
   `
 
-pub fn with_daemon(scene: fn()) {
+// No daemon is running yet. Each setting is an environment variable.
+pub fn with_machine(settings: [Str], scene: fn()) {
   for name in ["screen", "accounts", "form", "/bin/sh"] {
     Exec.register(name, Script { steps: [:sleep(1000h)] })
   }
 
-  settings: [Str] = ["LOGBOOK_DIR=club", "TZ=UTC"]
   scenarios.run(
     main,
     autostart: false,
     settings: settings,
     files: [("programs.json", approved)],
-    () => {
-      main_host().start_service("serve programs.json")
-      wait(1s)  // A service counts as started once it handles SIGTERM, which is before it listens.
-      scene()
-    },
+    scene,
   )
+}
+
+pub fn with_daemon(time_zone: Str = "UTC", scene: fn()) {
+  with_machine(["LOGBOOK_DIR=club", "TZ={time_zone}"], () => {
+    main_host().start_service("serve programs.json")
+    wait(1s)  // A service counts as started once it handles SIGTERM, which is before it listens.
+    scene()
+  })
 }
 
 // Earlier versions wrote these files, and the zeros that they reserved have been cut off.
@@ -132,9 +136,9 @@ pub fn times_listed(id: Str) -> Int {
   listing.stdout.count("\"id\":\"{id}\"")
 }
 
-// The rows under one heading of the sheet for 5 January, with one space between columns.
-pub fn rows_under(heading: Str) -> List<Text> {
-  sections = run_command("sheet 2027-01-05").stdout
+// The rows under one heading of a day's sheet, with one space between columns.
+pub fn rows_under(heading: Str, date: Str = "2027-01-05") -> List<Text> {
+  sections = run_command("sheet {date}").stdout
   section =
     sections.split_text("\n\n").first_where(text => text.starts_with(heading)) else return []
   section.lines()[2..].map(row => row.words().list().join(" "))

@@ -1,7 +1,7 @@
 // The command line: its arguments, what it prints and its exit codes.
-import server/scenarios { main_host, run_command }
+import server/scenarios { main_host, run_command, write_file }
 import ../callers { Callers }
-import ../main { FakeCallers, form, said, with_daemon }
+import ../main { FakeCallers, exchange, form, said, seen, takeoff_line, with_daemon, with_machine }
 
 with scenarios, Callers = FakeCallers {}
 
@@ -62,5 +62,37 @@ test "there's no list for bad dates, or from the wrong folder" {
 
     expect said("--dir elsewhere tows 2027-01-05 2027-01-05")
       .starts_with("1 logbook: the logbook in")
+  })
+}
+
+test "a list in which two programs have the same name starts neither" {
+  with_machine(["LOGBOOK_DIR=club"], () => {
+    write_file(
+      "twins.json",
+      `{"programs": [{"name": "a", "command": ["screen"]}, {"name": "a", "command": ["form"]}]}`,
+    )
+    result = run_command("serve twins.json")
+    expect result.exit_code == 2 and result.stderr.contains("two programs have the same name")
+    expect Exec.calls == []
+  })
+}
+
+test "a command has to be told the logbook's folder" {
+  with_machine([], () => {
+    expect said("sheet")
+      .starts_with("2 logbook: name the logbook's folder, by --dir or LOGBOOK_DIR")
+  })
+}
+
+test "an id, a name or a reason is 1 to 200 bytes long" {
+  with_daemon(() => {
+    for text in ["", "x".repeat(201)] {
+      expect said("pair 1 2 --id \"{text}\"")
+        == "2 logbook: --id: has to be 1 to 200 bytes long (see --help)"
+      expect exchange([takeoff_line.replace("t1", text), "\n"])
+        .contains("has to be 1 to 200 bytes long")
+    }
+
+    expect seen("takeoff", "10:00", "--pilot {"x".repeat(200)}").starts_with("0 entry 1 recorded")
   })
 }

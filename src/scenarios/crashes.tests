@@ -1,9 +1,12 @@
 // An acknowledged entry is kept, and appears once, whatever fails and however it's retried.
 import tasks
-import server/scenarios { main_host, run_command, set_disk_fault, start_command, wait }
+import server/scenarios {
+  main_host, read_file_bytes, run_command, send_sigterm, set_disk_fault, start_command, wait,
+  write_file,
+}
 import ../ancestry
 import ../callers { Callers }
-import ../main { FakeCallers, billed, form, said, seen, times_listed, tow_at, with_daemon }
+import ../main { FakeCallers, billed, form, said, screen, seen, times_listed, tow_at, with_daemon }
 
 with scenarios, Callers = FakeCallers {}
 
@@ -125,5 +128,23 @@ test "whatever fails, an acknowledged withdrawal is kept once, and its tow isn't
 
     main_host().power_loss()
     expect times_listed("b") == 1 and billed() == []
+  })
+}
+
+test "no command reads past a damaged entry, or changes its file" {
+  command = each("sheet", "tows 2027-01-05 2027-01-05", "entries", "serve programs.json")
+  with_daemon(() => {
+    _ = screen("takeoff G-CKAB 2027-01-05T10:00 --id a")
+    _ = seen("takeoff", "10:05")
+    send_sigterm()
+    wait(10s)
+    saved = read_file_bytes("club/entries.0") else panic("the daemon made that file")
+    damaged = saved.replace("G-CKAB", "D-CKAB")
+    write_file("club/entries.0", damaged)
+
+    result = run_command(command)
+    expect result.exit_code == 1 and result.stdout == ""
+    expect result.stderr.contains("journal is damaged")
+    expect read_file_bytes("club/entries.0") == damaged
   })
 }

@@ -1,7 +1,9 @@
 // What the duty officer sees at dusk.
 import server/scenarios { main_host, run_command, wait }
 import ../callers { Callers }
-import ../main { FakeCallers, exchange, rows_under, said, screen, takeoff_line, with_daemon }
+import ../main {
+  FakeCallers, exchange, form, rows_under, said, screen, seen, takeoff_line, with_daemon,
+}
 
 with scenarios, Callers = FakeCallers {}
 
@@ -61,5 +63,44 @@ test "the earliest and the latest time that can be sent don't stop the sheet" {
       .contains(`"state":"held"`)
     expect run_command("sheet 2027-01-05").exit_code == 4
     expect rows_under("UNACCOUNTED").size == 1 and rows_under("LANDINGS").size == 1
+  })
+}
+
+test "each flight is rounded to the minute before it's added up" {
+  with_daemon(() => {
+    for hour in ["10", "11"] {
+      _ = seen("takeoff", "{hour}:00")
+      _ = seen("landing", "{hour}:10:30")
+    }
+
+    expect rows_under("Flights")
+      == ["1 K8 - 10:00 screen 10:10 2 screen 0:11", "3 K8 - 11:00 screen 11:10 4 screen 0:11"]
+    expect rows_under("Totals") == ["K8 2 0:22", "All 2 0:22"]
+  })
+}
+
+test "a flight's time is right when the clocks go back during it" {
+  with_daemon(time_zone: "CET-1CEST,M3.5.0,M10.5.0/3", () => {
+    _ = screen("takeoff K8 2026-10-25T01:30 --id a")
+    expect screen("landing K8 2026-10-25T02:30 --id b")
+      == "2 logbook: the clocks changed around that time, so write it with its offset"
+    expect screen("landing K8 2026-10-25T02:30:00+01:00 --id b")
+      == "0 entry 2 recorded: K8's flight 1 has landed"
+    expect rows_under("Flights", "2026-10-25") == ["1 K8 - 01:30 screen 02:30 2 screen 2:00"]
+    expect run_command("sheet 2026-10-25").exit_code == 0
+  })
+}
+
+test "a takeoff that's moved to another day doesn't take its correction to that day's sheet" {
+  with_daemon(() => {
+    _ = screen("takeoff K8 2027-01-04T10:00 --id a")
+    _ = form("correct 1 --id b --time 2027-01-05T10:00 --reason date")
+    _ = seen("landing", "10:45")
+    expect rows_under("Flights") == ["1 K8 - 10:00 screen 10:45 3 screen 0:45"]
+    expect rows_under("Changes") == []
+    expect rows_under("Changes", "2027-01-04")
+      == ["2 2027-03-01 09:00 form corrected takeoff 1 (K8 at 10:00) to 2027-01-05 10:00: date"]
+    expect rows_under("Changes", "2027-03-01")
+      == ["2 09:00 form corrected takeoff 1 (K8 at 2027-01-04 10:00) to 2027-01-05 10:00: date"]
   })
 }

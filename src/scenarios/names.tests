@@ -2,8 +2,8 @@
 import server/scenarios { run_command }
 import ../callers { Callers }
 import ../main {
-  FakeCallers, billed, entry_count, form, open_numbers, restart_with, rows_under, screen, seen,
-  with_daemon,
+  FakeCallers, billed, entry_count, form, left_to_a_person, open_numbers, restart_with, rows_under,
+  screen, seen, with_daemon,
 }
 
 with scenarios, Callers = FakeCallers {}
@@ -70,5 +70,27 @@ test "an older logbook's names are compared in the same way, and its pairings st
     } else {
       expect_one_landed_flight("Yılmaz")
     }
+  })
+}
+
+test "a retry has to spell the pilot as its first try did" {
+  with_daemon(() => {
+    _ = seen("takeoff", "10:00", "--pilot Ann")
+    expect seen("takeoff", "10:00", "--pilot ANN")
+      == "1 logbook: refused: this program already used that id for entry 1, which differs"
+    expect seen("takeoff", "10:00", "--pilot Ann")
+      == "0 entry 1 was already recorded: K8's flight 1 is open"
+    expect entry_count() == 1
+  })
+}
+
+test "only a person closes a flight by correcting a name to another spelling of its pilot's" {
+  with_daemon(() => {
+    _ = seen("takeoff", "10:00", "--pilot Strauß")
+    expect seen("landing", "10:45", "--pilot Straus").contains("HELD")
+    correction = "correct 2 --id a --pilot STRAUSS --reason typo"
+    expect form(correction) == "{left_to_a_person}, since it would close a flight"
+    expect screen(correction) == "0 entry 3 recorded: K8's flight 1 has landed"
+    expect rows_under("Flights") == ["1 K8 Strauß 10:00 screen 10:45 2 screen 0:45"]
   })
 }
