@@ -1,5 +1,6 @@
 import ./entries { Action }
-import ./samples { at, book_of, correction, landing, takeoff, tow, withdrawal }
+import ./samples { at, book_of, takeoff, tow }
+import ./steps { Step, Vocabulary }
 
 // The list for 1 March, after its header.
 fn list_of(actions: [Action], tz: Str = "UTC0") -> Text {
@@ -37,26 +38,19 @@ test "a pilot's name is quoted if it has to be, and isn't altered" {
     == "2027-03-01,10:00,1,1,K8,{field},G-TUG,2000,open\n"
 }
 
-type Minute = Int where 0 <= it <= 8
-type Number = Int where 1 <= it <= 5
-type Step = up(Minute) | towed(Minute) | down(Minute) | retime(Number, Minute) | drop(Number)
-type Steps = List<Step> where it.size <= 10
+const vocabulary = Vocabulary { times: List.filled_by(9, minute => at(10, minute)), last_entry: 5 }
+
+type Steps = List<Step> where it.size <= 20
 
 test "each tow that isn't withdrawn has one line, and a flight of its own" (steps: Steps) {
   var logbook = Book.new(), standing = List<Int>()
   for i, step in steps {
-    next = samples.entry("id-{i}", match step {
-      :up(minute) => takeoff("K8", at(10, minute))
-      :towed(minute) => tow("K8", at(10, minute))
-      :down(minute) => landing("K8", at(10, minute))
-      :retime(number, minute) => correction(number, time: at(10, minute))
-      :drop(number) => withdrawal(number)
-    })
-
+    action = vocabulary.action(step)
+    next = samples.entry("id-{i}", action)
     if logbook.review(next) is not :fresh { continue }
     added = logbook.add(next)
-    if step is :towed(_) { standing.push(added) }
-    if step is :drop(number) { standing.retain(other => other != number) }
+    if action is :tow(_) { standing.push(added) }
+    if action is :withdraw(withdrawal) { standing.retain(other => other != withdrawal.entry) }
   }
 
   rows = csv.rows(list_of(logbook.entries.map(entry => entry.request.action)), ',')

@@ -1,5 +1,6 @@
 import ./entries { Action, Sender }
 import ./samples { at, book_of, correction, entry, landing, pair, takeoff, tow, withdrawal }
+import ./steps { Step, Vocabulary }
 
 fn open_flights(actions: [Action]) -> List<Int> {
   all = book_of(actions).outcome().flights
@@ -185,30 +186,15 @@ fn check_corrections_by_script(logbook: Book) {
   }
 }
 
-table Slot | hour: Int | minute: Int {
-  eight    | 8         | 0
-  nine     | 9         | 0
-  ten      | 10        | 0
-  ten_past | 10        | 3
-  ahead    | 23        | 30
+const vocabulary = Vocabulary {
+  gliders: ["K8", "K8", "K8", "K8", "K8", "K13"],
+  pilots: [none, "ann", "bob"],
+  // The last of these is still to come when its entry arrives.
+  times: [at(8, 0), at(9, 0), at(10, 0), at(10, 3), at(23, 30)],
+  last_entry: 5,
 }
 
-type Pilot = ann | bob
-type Number = Int where 1 <= it <= 5
-
-type Step =
-  | up(Slot, Pilot?)
-  | towed(Slot, Pilot?)
-  | down(Slot, Pilot?)
-  | other_glider(Slot)
-  | join(Number, Number)
-  | drop(Number)
-
-type Steps = List<Step> where it.size <= 8
-
-fn report(slot: Slot, pilot: Pilot?) -> Report {
-  Report { glider: "K8", at: at(slot.hour, slot.minute), pilot: pilot.map(one => "{one.name}") }
-}
+type Steps = List<Step> where it.size <= 12
 
 // Tries withdrawing every entry, and compares each with what it does when a person sends it. The
 // screen sent them all, and is no longer attended.
@@ -255,15 +241,7 @@ test "a script withdraws only its own tow, and only if that leaves every doubt f
 fn after_each(steps: Steps, check: fn(Book)) {
   var logbook = Book.new()
   for i, step in steps {
-    next = entry("id-{i}", match step {
-      :up(slot, pilot) => :takeoff(report(slot, pilot))
-      :towed(slot, pilot) => tow("K8", report(slot, pilot).at, report(slot, pilot).pilot)
-      :down(slot, pilot) => :landing(report(slot, pilot))
-      :other_glider(slot) => takeoff("K13", at(slot.hour, slot.minute))
-      :join(first, second) => pair(first, second)
-      :drop(number) => withdrawal(number)
-    })
-
+    next = entry("id-{i}", vocabulary.action(step))
     if logbook.review(next) is :fresh { _ = logbook.add(next) }
     check(logbook)
   }
@@ -429,8 +407,8 @@ const ends: List<Text> = ["", " ", "  ", "\t", "\u{a0}"]
 
 // Whether a tow and a landing both take these names for one pilot, or else both for two.
 fn expect_pilots(first: Str, second: Str, are_one: Bool) {
-  up: Action = :takeoff(Report { glider: "K8", at: at(10, 0), pilot: first })
-  down: Action = :landing(Report { glider: "K8", at: at(11, 0), pilot: second })
+  up = takeoff("K8", at(10, 0), first)
+  down = landing("K8", at(11, 0), second)
   expect open_flights([up, tow("K8", at(10, 1), second)]) == if are_one { [1] } else { [1, 2] }
   expect open_flights([up, down]).is_empty() == are_one
 }

@@ -1,5 +1,6 @@
 import system { FakeDisk, FakeLog, FsError }
 import ./samples { at, correction, landing, pair, takeoff, tow, withdrawal }
+import ./steps { Step, Vocabulary }
 
 with Fs, Disk, FileInfo, FileControl = FakeDisk.new(), Log = FakeLog.new()
 
@@ -81,32 +82,18 @@ test "a disk that fails asks for a retry" {
   expect tell(edit logbook, takeoff("K8", at(8, 0))) is :try_again(_)
 }
 
-type Name = ka | kb
-type Hour = Int where 6 <= it <= 9
-type Number = Int where 1 <= it <= 6
-
-type Step =
-  | up(Name, Hour)
-  | towed(Name, Hour)
-  | down(Name, Hour)
-  | retime(Number, Hour)
-  | rename(Number, Name)
-  | drop(Number)
-  | join(Number, Number)
+const vocabulary = Vocabulary {
+  gliders: ["KA", "KB"],
+  times: [at(6, 0), at(7, 0), at(8, 0), at(9, 0)],
+  tow_offset: 1m,
+  corrected_fields: [:time, :glider],
+  last_entry: 6,
+}
 
 test "after any entries, each movement is in one place, and a replay agrees" (steps: List<Step>) {
   var logbook = Journal.open("club")
   for step in steps {
-    _ = tell(edit logbook, match step {
-      :up(name, hour) => takeoff(name.name.upper_ascii(), at(hour, 0))
-      :towed(name, hour) => tow(name.name.upper_ascii(), at(hour, 1))
-      :down(name, hour) => landing(name.name.upper_ascii(), at(hour, 0))
-      :retime(number, hour) => correction(number, time: at(hour, 0))
-      :rename(number, name) => correction(number, glider: name.name.upper_ascii())
-      :drop(number) => withdrawal(number)
-      :join(first, second) => pair(first, second)
-    })
-
+    _ = tell(edit logbook, vocabulary.action(step))
     outcome = logbook.book.outcome()
     shown = outcome.flights.map(flight => flight.takeoff.number)
       + outcome.flights.filter_map(flight => flight.landing?.number)

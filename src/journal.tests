@@ -1,7 +1,7 @@
 import sim
 import system { FakeDisk, FakeLog }
-import ./entries { Report }
-import ./samples { at, correction, entry, landing, pair, takeoff, tow, withdrawal }
+import ./samples { at, entry, landing, takeoff }
+import ./steps { Step, Vocabulary }
 
 with Fs, Disk, FileInfo, FileControl = FakeDisk.new(), Log = FakeLog.new()
 
@@ -73,43 +73,26 @@ test "not even a retry is acknowledged while a failed entry may still be in the 
   expect read("club").entries == [first]
 }
 
-type Hour = Int where 6 <= it <= 9
-type Number = Int where 1 <= it <= 4
-type Pilot = ann | bob
-
-type Change =
-  | up(Hour, Pilot)
-  | towed(Hour, Pilot)
-  | down(Hour, Pilot)
-  | retime(Number, Hour)
-  | repilot(Number, Pilot)
-  | retug(Number)
-  | drop(Number)
-  | join(Number, Number)
-
-data Step { change: Change, is_attended: Bool, has_failed_sync: Bool, has_power_cut: Bool }
-type Steps = List<Step> where it.size <= 12
-
-fn action_of(change: Change) -> entries.Action {
-  match change {
-    :up(hour, pilot) => :takeoff(Report { glider: "K8", at: at(hour, 0), pilot: pilot.name })
-    :towed(hour, pilot) => tow("K8", at(hour, 1), pilot.name)
-    :down(hour, pilot) => :landing(Report { glider: "K8", at: at(hour, 30), pilot: pilot.name })
-    :retime(number, hour) => correction(number, time: at(hour, 15))
-    :repilot(number, pilot) => correction(number, pilot: pilot.name)
-    :retug(number) => correction(number, tug: "G-PULL", height: 300)
-    :drop(number) => withdrawal(number)
-    :join(first, second) => pair(first, second)
-  }
+const vocabulary = Vocabulary {
+  pilots: ["ann", "bob"],
+  times: [at(6, 0), at(7, 0), at(8, 0), at(9, 0)],
+  tow_offset: 1m,
+  landing_offset: 30m,
+  correction_offset: 15m,
+  corrected_fields: [:time, :pilot, :tug_and_height],
+  last_entry: 4,
 }
 
-test "a restart and a reader both get the book that the daemon had" (steps: Steps) {
+data Turn { step: Step, is_attended: Bool, has_failed_sync: Bool, has_power_cut: Bool }
+type Turns = List<Turn> where it.size <= 20
+
+test "a restart and a reader both get the book that the daemon had" (turns: Turns) {
   var journal = Journal.open("club"), acknowledged = List<Entry>()
-  for i, step in steps {
-    next = entry("id-{i}", action_of(step.change), is_attended: step.is_attended)
+  for i, turn in turns {
+    next = entry("id-{i}", vocabulary.action(turn.step), is_attended: turn.is_attended)
     if journal.book.review(next) is not :fresh {
       expect journal.record(next) fails book.Refusal(_)
-    } else if step.has_failed_sync {
+    } else if turn.has_failed_sync {
       Disk.sync.answer_next(:failed(:full))
       expect journal.record(next) fails error.Error(_)
     } else {
@@ -118,7 +101,7 @@ test "a restart and a reader both get the book that the daemon had" (steps: Step
     }
 
     outcome = journal.book.outcome()
-    if step.has_power_cut {
+    if turn.has_power_cut {
       Disk.restart(Sim.below(9))
       journal = Journal.open("club")
     }

@@ -7,13 +7,17 @@ pub fn at(hour: Int, minute: Int) -> Moment {
   Moment.from_seconds(1_803_859_200) + 1h * hour + 1m * minute
 }
 
-pub fn takeoff(glider: Str, time: Moment) -> Action { :takeoff(Report { glider, at: time }) }
+pub fn takeoff(glider: Str, time: Moment, pilot: Text? = none) -> Action {
+  :takeoff(Report { glider, at: time, pilot })
+}
 
 pub fn tow(glider: Str, time: Moment, pilot: Text? = none, tug: Str = "G-TUG") -> Action {
   :tow(Tow { glider, at: time, tug, height: 2000, pilot })
 }
 
-pub fn landing(glider: Str, time: Moment) -> Action { :landing(Report { glider, at: time }) }
+pub fn landing(glider: Str, time: Moment, pilot: Text? = none) -> Action {
+  :landing(Report { glider, at: time, pilot })
+}
 
 pub fn correction(
   number: Int,

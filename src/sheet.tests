@@ -1,4 +1,3 @@
-import ./entries { Report }
 import ./samples { at, book_of, correction, landing, pair, takeoff, tow, withdrawal }
 
 fn sheet_of(actions: [Action], date: Str = "2027-03-01", tz: Str = "UTC0") -> Sheet {
@@ -10,7 +9,7 @@ fn sheet_of(actions: [Action], date: Str = "2027-03-01", tz: Str = "UTC0") -> Sh
 
 test "the sheet begins with what needs a person" {
   sheet = sheet_of([
-    :takeoff(Report { glider: "K8", at: at(10, 0), pilot: "Ann" }),
+    takeoff("K8", at(10, 0), "Ann"),
     takeoff("K13", at(10, 5)),
     landing("K8", at(11, 30)),
     landing("K13", at(10, 5)),
@@ -83,7 +82,7 @@ test "the all-clear needs every flight to have landed" {
 }
 
 test "a pilot's name can't erase a line of the sheet" {
-  sheet = sheet_of([:takeoff(Report { glider: "K8", at: at(10, 0), pilot: "\u{1b}[2K\r" })])
+  sheet = sheet_of([takeoff("K8", at(10, 0), "\u{1b}[2K\r")])
   expect not sheet.text.contains("\u{1b}") and not sheet.text.contains("\r")
 }
 
