@@ -1,24 +1,5 @@
+import ./sample_movements { down, movement, numbered, up }
 import ./samples { at }
-
-fn movement(kind: Kind, time: Moment) -> Movement {
-  Movement {
-    number: 0,
-    program: "screen",
-    kind,
-    glider: "K8",
-    at: time,
-    pilot: none,
-    reported: at(72, 0),
-  }
-}
-
-fn up(hour: Int, minute: Int) -> Movement { movement(:takeoff, at(hour, minute)) }
-
-fn down(hour: Int, minute: Int) -> Movement { movement(:landing, at(hour, minute)) }
-
-fn numbered(movements: [Movement]) -> List<Movement> {
-  List.filled_by(movements.size, i => Movement { ..movements[i], number: i + 1 })
-}
 
 // "1-2" is a flight that landed, "3-" is an open one, and "4:why" is a landing that's held.
 fn summary(movements: [Movement]) -> Text {
@@ -85,11 +66,10 @@ test "a landing that hadn't happened yet is held" {
 }
 
 test "a landing that names another pilot is held" {
-  takeoff = Movement { ..up(10, 0), pilot: pilots.named("Ann") }
+  takeoff = up(10, 0, "Ann")
   expect summary([takeoff, down(11, 0)]) == "1-2"
-  expect summary([takeoff, Movement { ..down(11, 0), pilot: pilots.named("ann") }]) == "1-2"
-  expect summary([takeoff, Movement { ..down(11, 0), pilot: pilots.named("Bo") }])
-    == "1- 2:another_pilot"
+  expect summary([takeoff, down(11, 0, "ann")]) == "1-2"
+  expect summary([takeoff, down(11, 0, "Bo")]) == "1- 2:another_pilot"
 }
 
 // The rule again, slowly: it compares a pair with every other movement, and sorts nothing.

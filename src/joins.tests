@@ -1,33 +1,6 @@
 import unicode
-import ./flights { Aerotow, Kind }
-import ./pilots
+import ./sample_movements { down, numbered, towed, up }
 import ./samples { at }
-
-fn movement(kind: Kind, time: Moment, name: Text? = none) -> Movement {
-  pilot = name.map(sent => pilots.named(sent))
-  Movement { number: 0, program: "screen", kind, glider: "K8", at: time, pilot, reported: time }
-}
-
-// These take a number of minutes past ten.
-fn up(minute: Int, pilot: Text? = none) -> Movement { movement(:takeoff, at(10, minute), pilot) }
-
-fn down(minute: Int) -> Movement { movement(:landing, at(10, minute)) }
-
-fn towed(minute: Int, pilot: Text? = none) -> Movement {
-  Movement {
-    ..up(minute, pilot),
-    program: "form",
-    tow: Aerotow { number: 0, program: "form", tug: "G-TUG", height: 2000 },
-  }
-}
-
-fn numbered(movements: [Movement]) -> List<Movement> {
-  List.filled_by(movements.size, i => Movement {
-    ..movements[i],
-    number: i + 1,
-    tow: movements[i].tow.map(tow => Aerotow { ..tow, number: i + 1 }),
-  })
-}
 
 // "1+2" is takeoff 1 joined by tow 2, and "3" is a movement that stands alone.
 fn summary(movements: [Movement]) -> Text {
@@ -43,32 +16,33 @@ fn summary(movements: [Movement]) -> Text {
 }
 
 test "a tow joins a takeoff that's at most 3 minutes away" {
-  expect summary([up(0), towed(each(-3, 0, 3))]) == "1+2"
-  expect summary([up(0), Movement { ..towed(0), at: at(10, 0) + each(-1, 1) * (3m + 1ms) }])
+  expect summary([up(10, 0), towed(10, each(-3, 0, 3))]) == "1+2"
+  expect summary([up(10, 0), Movement { ..towed(10, 0), at: at(10, 0) + each(-1, 1) * (3m + 1ms) }])
     == "1 2"
 }
 
 test "a landing at either time, or between them, keeps them apart" {
-  expect summary([up(0), towed(2), down(each(0, 1, 2))]) == "1 2 3"
-  expect summary([up(2), towed(0), down(each(-1, 3))]) == "1+2 3"
+  expect summary([up(10, 0), towed(10, 2), down(10, each(0, 1, 2))]) == "1 2 3"
+  expect summary([up(10, 2), towed(10, 0), down(10, each(-1, 3))]) == "1+2 3"
 }
 
 test "different pilots keep them apart, but capitals don't" {
-  expect summary([up(0, "Ann"), towed(0, "Bob")]) == "1 2"
-  expect summary([up(0, "Ann"), towed(0, "ANN")]) == "1+2"
-  expect summary([up(0, "Åsa"), towed(0, "åsa")]) == "1+2"
+  expect summary([up(10, 0, "Ann"), towed(10, 0, "Bob")]) == "1 2"
+  expect summary([up(10, 0, "Ann"), towed(10, 0, "ANN")]) == "1+2"
+  expect summary([up(10, 0, "Åsa"), towed(10, 0, "åsa")]) == "1+2"
 }
 
 test "only the tow's pairing keeps them apart" {
-  expect summary([up(0), Movement { ..towed(0), paired_with: 9 }]) == "1 2"
-  expect summary([Movement { ..up(0), paired_with: 9 }, towed(0)]) == "1+2"
+  expect summary([up(10, 0), Movement { ..towed(10, 0), paired_with: 9 }]) == "1 2"
+  expect summary([Movement { ..up(10, 0), paired_with: 9 }, towed(10, 0)]) == "1+2"
 }
 
 test "nothing joins if it fits two" {
-  expect summary([up(0), towed(0), towed(1)]) == "1 2 3"
-  expect summary([up(0), up(1), towed(0)]) == "1 2 3"
-  expect summary([up(0), towed(3), up(6), towed(9)]) == "1 2 3 4"
-  expect summary([up(0, "Ann"), up(0, "Bob"), towed(0, "bob"), towed(0, "ann")]) == "1+4 2+3"
+  expect summary([up(10, 0), towed(10, 0), towed(10, 1)]) == "1 2 3"
+  expect summary([up(10, 0), up(10, 1), towed(10, 0)]) == "1 2 3"
+  expect summary([up(10, 0), towed(10, 3), up(10, 6), towed(10, 9)]) == "1 2 3 4"
+  expect summary([up(10, 0, "Ann"), up(10, 0, "Bob"), towed(10, 0, "bob"), towed(10, 0, "ann")])
+    == "1+4 2+3"
 }
 
 // The ticket's words, slowly.
@@ -94,8 +68,12 @@ fn model_joins(all: [Movement], takeoff: Movement, tow: Movement) -> Bool {
 test "every launch of up to four movements agrees with the model" {
   set_time_limit(120s)
 
-  choices = [0, 3, 4].flat_map(minute => [up(minute), towed(minute), down(minute)])
-    + [up(1, "Işık"), towed(1, "IŞIK "), towed(1, "Bob"), Movement { ..towed(1), paired_with: 9 }]
+  choices = [0, 3, 4].flat_map(minute => [up(10, minute), towed(10, minute), down(10, minute)]) + [
+    up(10, 1, "Işık"),
+    towed(10, 1, "IŞIK "),
+    towed(10, 1, "Bob"),
+    Movement { ..towed(10, 1), paired_with: 9 },
+  ]
   size = each(1..=4)
   for code in 0..choices.size.pow(size) {
     all = numbered(List.filled_by(size, i => choices[code / choices.size.pow(i) % choices.size]))
