@@ -72,8 +72,9 @@ test "withdrawing a second report of a takeoff lets the landing close the first"
   expect open_flights(day + [withdrawal(2)]) == []
 }
 
-test "only a takeoff or a landing that still stands can be changed" {
-  logbook = book_of([takeoff("K8", at(10, 0)), withdrawal(1)])
+test "only a takeoff, a tow or a landing that still stands can be changed" {
+  first = each(takeoff("K8", at(10, 0)), tow("K8", at(10, 0)), landing("K8", at(10, 0)))
+  logbook = book_of([first, withdrawal(1)])
   number = each(-1, 0, 1, 2, 3)
   action = each(withdrawal(number), correction(number, glider: "K13"))
   expect logbook.review(entry("new", action)) == :refused(:no_such_movement(number))

@@ -37,7 +37,7 @@ test "a second landing reopens the flight, since the first may have been another
   expect summary([up(10, 0), down(10, 30), down(12, 0)]) == "1- 2:two_landings 3:no_takeoff"
 }
 
-test "a second report of a landing doesn't close the glider's next flight" {
+test "a second report of a landing is held within 5 minutes, but then closes the next flight" {
   expect summary([up(10, 0), down(10, 30), up(10, 33), down(10, 35)]) == "1-2 3- 4:repeated"
   expect summary([up(10, 0), down(10, 30), up(10, 33), down(10, 36)]) == "1-2 3-4"
 }

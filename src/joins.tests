@@ -45,7 +45,7 @@ test "nothing joins if it fits two" {
     == "1+4 2+3"
 }
 
-// The ticket's words, slowly.
+// The rule as README.md words it, slowly: it compares every pair, and sorts nothing.
 fn model_fits(all: [Movement], takeoff: Movement, tow: Movement) -> Bool {
   if takeoff.kind is :landing or takeoff.tow is not none or tow.tow is none { return false }
   (early, late) = (min(takeoff.at, tow.at), max(takeoff.at, tow.at))

@@ -32,7 +32,7 @@ def check_mistake(arguments, option, value):
     assert entries() == before
 
 
-def check_the_ticket():
+def check_a_name_in_two_encodings():
     check_mistake([*TOW, "--id", "1"], "--pilot", b"M\xfcller")
     assert run(*TOW, "--id", "1", "--pilot", "Müller".encode()).stdout.startswith("entry 1 recorded")
     listed = run("tows", "2027-01-05", "2027-01-05").stdout.splitlines()[1:]
@@ -64,7 +64,7 @@ def check_every_option():
 if is_family():
     failure = ""
     try:
-        check_the_ticket()
+        check_a_name_in_two_encodings()
         check_every_option()
     except Exception:
         failure = traceback.format_exc()
