@@ -2,7 +2,7 @@
 """The daemon carries on when its log's reader has gone."""
 import os
 import pathlib
-from harness import daemon, is_family, run, wait_for
+from harness import daemon, is_family, run, unaccounted_for, wait_for
 
 TAKEOFF = ["takeoff", "K8", "2027-01-05T10:00Z", "--id", "a"]
 started, go, done = map(pathlib.Path, ["started", "go", "done"])
@@ -22,7 +22,7 @@ else:
         assert run(*TAKEOFF).returncode == 1
         go.touch()
         wait_for(done.exists)
-        assert run("sheet").stdout.split("UNACCOUNTED")[1].splitlines()[2].split()[:2] == ["1", "K8"]
+        assert unaccounted_for() == [["1", "K8"]]
 
         assert process.poll() is None
         process.terminate()

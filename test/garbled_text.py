@@ -4,7 +4,7 @@ import os
 import pathlib
 import re
 import traceback
-from harness import daemon, entries, is_family, run, wait_for
+from harness import daemon, entries, is_family, publish, run, wait_for
 
 TOW = ["tow", "K8", "2027-01-05T10:01Z", "--tug", "G-TUG", "--height", "2000"]
 COMMANDS = [
@@ -68,8 +68,7 @@ if is_family():
         check_every_option()
     except Exception:
         failure = traceback.format_exc()
-    pathlib.Path("new").write_text(failure)
-    os.rename("new", done)
+    publish(done, failure)
 else:
     os.environ.update(TZ="UTC", PYTHONUTF8="1")
     with daemon("form", attended=False):

@@ -1,13 +1,18 @@
 """Helpers for the Python scripts, each of which also plays its own approved program."""
 import contextlib
+import ctypes
 import json
 import os
+import pathlib
 import socket
 import subprocess
 import sys
 import time
 
 PROGRAM = os.environ["PROGRAM"]
+PR_CAPBSET_DROP = 24
+CAP_DAC_OVERRIDE, CAP_SYS_PTRACE = 1, 19
+prctl = ctypes.CDLL(None).prctl
 
 
 @contextlib.contextmanager
@@ -37,6 +42,21 @@ def wait_for(test, seconds=40):
         time.sleep(0.005)
 
 
+def publish(path, text):
+    """Writes a result for another process, which sees all of it or no file."""
+    draft = pathlib.Path(f"{path}.new")
+    draft.write_text(text)
+    draft.rename(path)
+
+
+def drop_root_right(capability):
+    """Takes it from the programs that are started from now on.
+
+    For anyone but root this fails, and isn't needed.
+    """
+    prctl(PR_CAPBSET_DROP, capability, 0, 0, 0)
+
+
 def request(id, kind, glider, at, **more):
     action = {"type": kind, "glider": glider, "at": time.strftime("%FT%TZ", time.gmtime(at)), **more}
     return json.dumps({"id": id, "action": action}).encode() + b"\n"
@@ -54,6 +74,24 @@ def ask(line):
         return json.loads(connection.makefile().readline())
 
 
+def log_season(flights, tow_details=None, lost_landing=None):
+    """Logs a flight every ten minutes, of ten gliders in turn, and checks each reply.
+
+    With `tow_details`, flight i has a tow with the fields in `tow_details(i)`. The flight at
+    position `lost_landing` gets no landing, so its glider's next one is held.
+    """
+    for i in range(flights):
+        glider, at = f"G{i % 10}", 1_600_000_000 + i * 600
+        takeoff = ask(request(f"t{i}", "takeoff", glider, at))
+        assert takeoff["state"] == "open"
+        if tow_details:
+            tow = ask(request(f"a{i}", "tow", glider, at + 60, tug="G-TUG", **tow_details(i)))
+            assert tow["message"] == f"{glider}'s flight {takeoff['entry']} is open"
+        if i != lost_landing:
+            landing = ask(request(f"l{i}", "landing", glider, at + 1800))
+            assert landing["state"] == ("held" if i - 10 == lost_landing else "landed")
+
+
 def run(*arguments):
     return subprocess.run([PROGRAM, "--dir", "club", *arguments], capture_output=True, text=True)
 
@@ -62,3 +100,9 @@ def entries():
     result = run("entries")
     assert result.returncode == 0, result.stderr
     return [json.loads(line) for line in result.stdout.splitlines()]
+
+
+def unaccounted_for():
+    """The number and the glider of each flight under that heading of the sheet."""
+    table = run("sheet").stdout.split("UNACCOUNTED FOR\n")[1].split("\n\n")[0]
+    return [row.split()[:2] for row in table.splitlines()[1:]]

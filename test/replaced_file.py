@@ -3,7 +3,7 @@
 import os
 import pathlib
 import shutil
-from harness import ask, daemon, entries, is_family, request, run, wait_for
+from harness import ask, daemon, entries, is_family, publish, request, run, wait_for
 
 done = pathlib.Path("done")
 
@@ -17,8 +17,7 @@ if is_family():
     first = ask(request("b", "landing", "K8", 1_600_001_800))
     result = run("landing", "K8", "2020-09-13T13:00Z", "--id", "c")
     said = f"{first['status']} {result.returncode} {first['reason']} {result.stderr}"
-    pathlib.Path("new").write_text(said)
-    os.rename("new", done)
+    publish(done, said)
 else:
     with open("log", "w") as log, daemon(output=log):
         wait_for(done.exists)

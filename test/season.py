@@ -6,10 +6,9 @@ FLIGHTS sets another size.
 import os
 import pathlib
 import time
-from harness import ask, connect, daemon, entries, is_family, request, run, wait_for
+from harness import ask, connect, daemon, entries, is_family, log_season, run, wait_for
 
 FLIGHTS = int(os.environ.get("FLIGHTS", 2000))
-START = 1_600_000_000
 done = pathlib.Path("done")
 
 if is_family():
@@ -18,11 +17,7 @@ if is_family():
     assert ask(b" " * 100_000)["reason"] == "the request is too long"
 
     pathlib.Path("started").touch()
-    for i in range(FLIGHTS):
-        glider, at = f"G{i % 10}", START + i * 600
-        assert ask(request(f"t{i}", "takeoff", glider, at))["state"] == "open"
-        if i != 7:
-            assert ask(request(f"l{i}", "landing", glider, at + 1800))["status"] == "recorded"
+    log_season(FLIGHTS, lost_landing=7)
     done.touch()
 else:
     def has_finished():

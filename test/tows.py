@@ -7,19 +7,13 @@ import csv
 import os
 import pathlib
 import time
-from harness import ask, daemon, is_family, request, run, wait_for
+from harness import daemon, is_family, log_season, run, wait_for
 
 FLIGHTS = int(os.environ.get("FLIGHTS", 1500))
-START = 1_600_000_000
 done = pathlib.Path("done")
 
 if is_family():
-    for i in range(FLIGHTS):
-        glider, at = f"G{i % 10}", START + i * 600
-        assert ask(request(f"t{i}", "takeoff", glider, at))["state"] == "open"
-        tow = request(f"a{i}", "tow", glider, at + 60, tug="G-TUG", height=i, pilot='A, "B"')
-        assert ask(tow)["message"] == f"{glider}'s flight {i * 3 + 1} is open"
-        assert ask(request(f"l{i}", "landing", glider, at + 1800))["state"] == "landed"
+    log_season(FLIGHTS, tow_details=lambda i: {"height": i, "pilot": 'A, "B"'})
     done.touch()
 else:
     began = time.monotonic()

@@ -4,15 +4,16 @@
 The log is each kind of stream that can stall, and what's logged is each kind of line.
 """
 import contextlib
-import ctypes
 import os
 import pathlib
 import re
 import socket
 import time
-from harness import ask, connect, daemon, is_family, request, run, wait_for
+from harness import (
+    CAP_DAC_OVERRIDE, connect, daemon, drop_root_right, is_family, publish, run, unaccounted_for,
+    wait_for,
+)
 
-PR_CAPBSET_DROP, CAP_DAC_OVERRIDE = 24, 1
 started, go, done = map(pathlib.Path, ["started", "go", "done"])
 # The daemon logs that these have ended, and couldn't be started.
 OTHERS = [{"name": "brief", "command": ["true"]}, {"name": "typo", "command": ["./missing"]}]
@@ -101,7 +102,7 @@ def call_as_the_screen():
     go.touch()
     wait_for(done.exists)
     assert done.read_text() == "0"
-    assert run("sheet").stdout.split("UNACCOUNTED")[1].splitlines()[2].split()[:2] == ["1", "K8"]
+    assert unaccounted_for() == [["1", "K8"]]
 
 
 def check_each_line_is_written_or_counted(log, process, expected):
@@ -128,12 +129,11 @@ if is_family():
     started.touch()
     wait_for(go.exists)
     result = promptly(run, "takeoff", "K8", "2027-01-05T10:00Z", "--id", "a")
-    pathlib.Path("new").write_text(str(result.returncode))
-    os.rename("new", done)
+    publish(done, str(result.returncode))
     time.sleep(60)
 else:
-    # Root could open any terminal. For anyone else this fails, and isn't needed.
-    ctypes.CDLL(None).prctl(PR_CAPBSET_DROP, CAP_DAC_OVERRIDE, 0, 0, 0)
+    # Root could open any terminal.
+    drop_root_right(CAP_DAC_OVERRIDE)
 
     # 12,000 lines are more than the daemon keeps to write later.
     for log, strangers in [

@@ -8,23 +8,13 @@ import json
 import os
 import pathlib
 import time
-from harness import ask, daemon, entries, is_family, request, run, wait_for
+from harness import ask, daemon, entries, is_family, log_season, run, wait_for
 
 FLIGHTS = int(os.environ.get("FLIGHTS", 1000))
-START = 1_600_000_000
 TOWS = range(2, FLIGHTS * 3, 3)
 WRONG = TOWS[::2]
 logged = pathlib.Path("logged")
 acknowledged = pathlib.Path("acknowledged")
-
-
-def log_season():
-    for i in range(FLIGHTS):
-        glider, at = f"G{i % 10}", START + i * 600
-        ask(request(f"t{i}", "takeoff", glider, at))
-        ask(request(f"a{i}", "tow", glider, at + 60, tug="G-TUG", height=2000))
-        assert ask(request(f"l{i}", "landing", glider, at + 1800))["state"] == "landed"
-    logged.touch()
 
 
 def withdraw_all():
@@ -48,7 +38,8 @@ def billed():
 
 if is_family():
     if not logged.exists():
-        log_season()
+        log_season(FLIGHTS, tow_details=lambda _: {"height": 2000})
+        logged.touch()
     withdraw_all()
 else:
     began = time.monotonic()

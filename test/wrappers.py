@@ -8,7 +8,7 @@ import signal
 import sys
 import tempfile
 import time
-from harness import ask, daemon, entries, is_family, request, wait_for
+from harness import ask, daemon, entries, is_family, publish, request, wait_for
 
 PLAIN = ["sh", "-c", '"$@"; true', "wrapper"]
 WRAPPERS = [
@@ -31,11 +31,6 @@ def is_anything_left():
             if int(process) != os.getpid() and os.path.samefile(f"/proc/{process}/cwd", "."):
                 return True
     return False
-
-
-def publish(path, text):
-    pathlib.Path("new").write_text(text)
-    os.rename("new", path)
 
 
 def save(*_):
