@@ -93,17 +93,10 @@ pub spec fn is_beyond_doubt(all: [Movement], takeoff: Movement, landing: Movemen
     and takeoff.number <= landing.number
     and 0s < landing.at - takeoff.at <= 12h
     and landing.at - landing.reported <= 2m
-    and could_be_one_pilot(takeoff.pilot, landing.pilot)
+    and pilots.could_be_one(takeoff.pilot, landing.pilot)
     and every other in all {
       other == takeoff or other == landing or is_unrelated(all, other, takeoff, landing)
     }
-}
-
-// A name that's left out fits any pilot.
-spec fn could_be_one_pilot(first: Frozen<Pilot>?, second: Frozen<Pilot>?) -> Bool {
-  one = first else return true
-  other = second else return true
-  one.key == other.key
 }
 
 // Whether `other` can't be either end of this flight. It's too far away, or it has another movement
@@ -300,7 +293,7 @@ fn doubt_about(timeline: [Movement], position: Size) -> Doubt? {
   if landing.at - takeoff.at > longest_flight { return :too_long }
   if takeoff.paired_with is not none { return :takeoff_paired }
   if takeoff.number > landing.number { return :late_takeoff }
-  if names_differ(takeoff.pilot, landing.pilot) { return :another_pilot }
+  if pilots.differ(takeoff.pilot, landing.pilot) { return :another_pilot }
 
   if timeline.get(position - 2) is some(earlier) {
     gap = landing.at - earlier.at
@@ -313,10 +306,6 @@ fn doubt_about(timeline: [Movement], position: Size) -> Doubt? {
   }
 
   none
-}
-
-fn names_differ(first: Frozen<Pilot>?, second: Frozen<Pilot>?) -> Bool {
-  first is some(one) and second is some(other) and one.key != other.key
 }
 
 pub fn gains_a_match(before: Outcome, after: Outcome) -> Bool {

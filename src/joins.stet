@@ -2,6 +2,7 @@
 //
 // Like matches, joins aren't saved, so a later entry can make or undo one.
 import ./flights { Movement }
+import ./pilots
 
 const widest_gap = 3m
 
@@ -14,7 +15,7 @@ spec fn is_fit(all: [Movement], takeoff: Movement, tow: Movement) -> Bool {
     and takeoff.at - tow.at <= 3m
     and tow.at - takeoff.at <= 3m
     and tow.paired_with is none
-    and (if takeoff.pilot is some(one) and tow.pilot is some(other) { one.key == other.key })
+    and pilots.could_be_one(takeoff.pilot, tow.pilot)
     and every other in all {
       other.kind is :takeoff
         or (other.at < takeoff.at and other.at < tow.at)
@@ -160,11 +161,7 @@ fn Timelines.fits(self, one: Movement, other: Movement) -> Bool {
   }
 
   (takeoff, tow) = if one.tow is none { (one, other) } else { (other, one) }
-  if tow.paired_with is not none { return false }
-  if takeoff.pilot is some(first) and tow.pilot is some(second) {
-    if first.key != second.key { return false }
-  }
-
+  if tow.paired_with is not none or pilots.differ(takeoff.pilot, tow.pilot) { return false }
   between(@landings, min(one.at, other.at), max(one.at, other.at)).is_empty()
 }
 

@@ -1,4 +1,4 @@
-fn are_one(one: Str, other: Str) -> Bool { named(one).key == named(other).key }
+fn are_one(one: Str, other: Str) -> Bool { not differ(named(one), named(other)) }
 
 test "every character is one with its capital, its small letter and its decomposed form" {
   set_time_limit(120s)
