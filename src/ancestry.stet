@@ -176,15 +176,21 @@ spec fn leads_to_launched(daemon: Int, launched: [Int], caller: Int, chain: [Sta
     }
 }
 
+// A process's `group` isn't part of its Stat, which has to be the same in both reads of a trace.
+// Family may move to another group at any time.
+pub data StatLine { stat: Stat, group: Int }
+
 // Parses /proc/PID/stat. The second field is a name in parentheses, which the process chooses. It
 // can have spaces and parentheses of its own, so the other fields begin after the last one.
-pub fn parse_stat(line: [u8]) -> Stat? {
+pub fn parse_stat(line: [u8]) -> StatLine? {
   (process, _) = line.cut(' ')
   (_, after_name) = line.cut_last(')')
   fields = (try after_name).words().list()
-  Stat {
+  stat = Stat {
     process: try process.to_int(),
     parent: try (try fields.get(1)).to_int(),
     started: try (try fields.get(19)).to_int(),
   }
+
+  StatLine { stat, group: try (try fields.get(2)).to_int() }
 }

@@ -3,7 +3,13 @@ const stat_fields = "S 2611 2617 1526 0 -1 4194304 2894 6562 21 2 3 0 2 0 20 0 1
 test "a process can't choose its parent by its name" {
   name = each("python3", "", "a b", "x) S 1 (", ")\n) R 7 7")
   expect parse_stat("2617 ({name}) {stat_fields}")
-    == Stat { process: 2617, parent: 2611, started: 26851 }
+    == StatLine { stat: Stat { process: 2617, parent: 2611, started: 26851 }, group: 2617 }
+}
+
+test "a process that moves to another group looks the same to a trace" {
+  before = parse_stat("2617 (sh) {stat_fields.replace("2617", "2611")}") else panic("it's whole")
+  after = parse_stat("2617 (sh) {stat_fields}") else panic("it's whole")
+  expect (before.group, after.group) == (2611, 2617) and before.stat == after.stat
 }
 
 test "a stat line that's cut short isn't read" {

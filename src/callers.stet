@@ -72,6 +72,6 @@ Peer is Kernel {
       })
     }
 
-    :found(ancestry.parse_stat(line) else return :refused(:unreadable))
+    :found(ancestry.parse_stat(line)?.stat else return :refused(:unreadable))
   }
 }

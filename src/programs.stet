@@ -4,6 +4,7 @@ import exec
 import io
 import json { Json }
 import tasks
+import ./ancestry
 import ./entries { Label }
 
 const restart_delay = 5s
@@ -151,11 +152,9 @@ fn Launcher.is_anything_running(self, groups: [Int]) -> Bool {
   orphans.any(orphan => groups.has(group_of(orphan) else return true))
 }
 
-// It's the third field after the name, as `ancestry.parse_stat` counts them.
 fn group_of(process: Int) -> Int? {
   line = io.read("/proc/{process}/stat") catch _ { return none }
-  (_, after_name) = line.cut_last(')')
-  (try (try after_name).words().get(2)).to_int()
+  ancestry.parse_stat(line)?.group
 }
 
 fn describe(status: exec.ExitStatus) -> LogLine {
