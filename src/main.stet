@@ -50,13 +50,15 @@ type Command =
   | entries  // print every entry and who sent it, as lines of JSON
 
 // An id, a name or a reason on the command line, where bytes that aren't UTF-8 arrive as escapes.
+// Escapes are longer than what they stand for, so it's the exact bytes that have to make a Label.
+// A `where` can only have a literal message, so a test keeps the second the same as Label's.
 type Argument = distinct Text
   where system.raw_name_bytes(Str(it)).utf8() is not none, "has to be UTF-8",
-    1 <= system.raw_name_bytes(Str(it)).size <= 200, "has to be 1 to 200 bytes long"
+    label_of(Str(it)) is not none, "has to be 1 to 200 bytes long"
 
-fn Argument.label(self) -> Label {
-  system.raw_name_bytes(Str(self)).into_text() else panic("an Argument is UTF-8")
-}
+fn label_of(argument: Str) -> Label? { Label.of(try system.raw_name_bytes(argument).into_text()) }
+
+fn Argument.label(self) -> Label { label_of(Str(self)) else panic("an Argument makes a Label") }
 
 data ReportOptions {
   id: Argument,  // a name for this entry, which is the same in every retry

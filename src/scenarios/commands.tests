@@ -84,7 +84,7 @@ test "a command has to be told the logbook's folder" {
   })
 }
 
-test "an id, a name or a reason is 1 to 200 bytes long" {
+test "an id, a name or a reason is 1 to 200 bytes long, on the command line and the socket" {
   with_daemon(() => {
     for text in ["", "x".repeat(201)] {
       expect said("pair 1 2 --id \"{text}\"")
