@@ -40,8 +40,12 @@ pub fn run(folder: Path, approved: Approved) {
   tasks.cancel_when(() => serve(folder, approved), put_callers_first)
 }
 
-// While this runs, log lines that nobody reads are dropped and counted, and not waited for. It has
-// a task of its own, since programs that the same task started couldn't use sudo or all of PATH.
+// Turns on the runtime's mode for servers. In that mode, log lines that nobody reads are dropped
+// and counted, so a stalled log holds up no caller.
+//
+// The mode has a second effect, which the daemon doesn't want: any program that the same task
+// starts gets a cut-down environment and PATH, and can't gain privileges, as by sudo. The club's
+// programs have to run as they would by hand, so this has a task of its own, which starts nothing.
 fn put_callers_first() {
   _serving = serving.begin()
   _ = tasks.sleep(forever)

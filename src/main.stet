@@ -111,7 +111,7 @@ fn serve(folder: Path, programs_file: Path) {
     fail Stop { exit: :bad_usage, message: "{e}" }
   }
 
-  _ = sockets.until_signal([:int, :term, :hup], programs.grace * 2, () => {
+  _ = sockets.until_signal([:int, :term, :hup], programs.stop_time_limit, () => {
     daemon.run(folder, approved)
   }) catch e {
     is_busy = e is error.Error { cause: :busy, .. }

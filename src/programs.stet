@@ -10,7 +10,12 @@ import ./entries { Label }
 const restart_delay = 5s
 
 // How long a program has between SIGTERM and SIGKILL.
-pub const grace = 3s
+const grace = 3s
+
+// How long the daemon has to stop, before the signal ends it outright. The programs may use all of
+// their grace, and it then still has to kill and reap those that are left, so it gets as long
+// again.
+pub const stop_time_limit = grace * 2
 
 const poll_interval = 10ms
 
