@@ -6,6 +6,7 @@ import ./book { Book }
 import ./entries { Action, Entry, Request, Sender }
 import ./journal { Journal }
 import ./protocol { Recorded, Reply, State, Why }
+import ./refusals { Refusal }
 
 pub fn answer(edit logbook: Journal, sender: Sender, line: [u8]) -> Reply {
   // Nothing is acknowledged unless the journal has it.
@@ -36,7 +37,7 @@ pub fn answer(edit logbook: Journal, sender: Sender, line: [u8]) -> Reply {
 
   receipt = logbook.record(Entry { sender, received: Clock.now(), request }) catch e {
     return match e {
-      book.Refusal(refusal) => :refused(Why { reason: refusal.reason(request.action) })
+      Refusal(refusal) => :refused(Why { reason: refusal.reason(request.action) })
       error.Error(cause) => :try_again(Why {
         reason: "the logbook can't be written (see the daemon's log): {cause.detail()}",
       })

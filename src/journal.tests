@@ -1,5 +1,6 @@
 import sim
 import system { FakeDisk, FakeLog }
+import ./refusals { Refusal }
 import ./samples { at, entry, landing, takeoff }
 import ./steps { Step, Vocabulary }
 
@@ -19,7 +20,7 @@ test "what was recorded is there after a power cut, and a retry of it is a repea
 test "a refused entry isn't saved" {
   var journal = Journal.open("club")
   _ = journal.record(entry("a", takeoff("K8", at(10, 0))))
-  expect journal.record(entry("a", landing("K8", at(11, 0)))) fails book.Refusal(:id_taken(1))
+  expect journal.record(entry("a", landing("K8", at(11, 0)))) fails Refusal(:id_taken(1))
   expect read("club").entries.size == 1
 }
 
@@ -91,7 +92,7 @@ test "a restart and a reader both get the book that the daemon had" (turns: Turn
   for i, turn in turns {
     next = entry("id-{i}", vocabulary.action(turn.step), is_attended: turn.is_attended)
     if journal.book.review(next) is not :fresh {
-      expect journal.record(next) fails book.Refusal(_)
+      expect journal.record(next) fails Refusal(_)
     } else if turn.has_failed_sync {
       Disk.sync.answer_next(:failed(:full))
       expect journal.record(next) fails error.Error(_)
