@@ -1,9 +1,9 @@
 // The logbook in memory. Entries are numbered from 1, and are never changed or removed.
-import ./entries { Correction, Entry, Glider, Pairing, Report, Withdrawal }
-import ./flights { Aerotow, Flight, Kind, Movement, Outcome }
+import ./changes
+import ./entries { Correction, Entry, Glider, Pairing, Withdrawal }
+import ./flights { Flight, Kind, Movement, Movements, Outcome }
 import ./joins
-import ./pilots
-import ./refusals { Mismatch, Refusal }
+import ./refusals { Refusal }
 
 // What the book would do with an entry.
 pub type Review = fresh | repeat(Int) | refused(Refusal)
@@ -18,8 +18,7 @@ fn identity(entry: Entry) -> Identity {
 pub type Book {
   pub readonly entries: List<Entry> = [],
   positions: Map<Identity, Size> = Map(),
-  // The takeoffs, tows and landings that haven't been withdrawn, by number and as corrected.
-  pub readonly movements: Map<Int, Movement> = Map(),
+  pub readonly movements: Movements = Map(),
 }
   // An entry appears once.
   claim every i in 0..@entries.size {
@@ -149,31 +148,13 @@ pub fn Book.review(self, entry: Entry) -> Review {
 }
 
 // Saved entries are held to these rules too, so a stricter one belongs in `review`.
-// A takeoff, a tow or a landing is never refused, however odd it looks. It goes on the sheet.
-fn objection(movements: Map<Int, Movement>, entry: Entry) -> Refusal? {
+fn objection(movements: Movements, entry: Entry) -> Refusal? {
   if needs_a_person(movements, entry) and not entry.sender.is_attended { return :needs_a_person }
-
-  match entry.request.action {
-    :takeoff(_) | :tow(_) | :landing(_) => none
-    :correct(Correction { glider: none, at: none, pilot: none, tug: none, height: none, .. }) =>
-      :nothing_to_change
-    :correct(Correction { entry: number, tug: none, height: none, .. }) =>
-      missing(movements, number)
-    :correct(Correction { entry: number, .. }) => {
-      movement = movements.get(number) else return :no_such_movement(number)
-      if movement.tow is none { :not_a_tow(number) } else { none }
-    }
-    :withdraw(withdrawal) => missing(movements, withdrawal.entry)
-    :pair(pairing) => {
-      takeoff = movements.get(pairing.takeoff) else return :no_such_movement(pairing.takeoff)
-      landing = movements.get(pairing.landing) else return :no_such_movement(pairing.landing)
-      :impossible_pair(try mismatch(takeoff, landing, entry.received))
-    }
-  }
+  changes.objection(movements, entry)
 }
 
 // These can take a glider off the list of those that are missing, with no certain landing.
-fn needs_a_person(movements: Map<Int, Movement>, entry: Entry) -> Bool {
+fn needs_a_person(movements: Movements, entry: Entry) -> Bool {
   match entry.request.action {
     :takeoff(_) | :tow(_) | :landing(_) => false
     :correct(correction) => correction.glider is not none
@@ -184,11 +165,7 @@ fn needs_a_person(movements: Map<Int, Movement>, entry: Entry) -> Bool {
 }
 
 // Whether the glider has no new join and no new match, and each of its open flights is still open.
-spec fn settles_nothing(
-  before: Map<Int, Movement>,
-  after: Map<Int, Movement>,
-  glider: Glider,
-) -> Bool {
+spec fn settles_nothing(before: Movements, after: Movements, glider: Glider) -> Bool {
   opaque
   joins.has_no_new_join(join_glider(before, glider), join_glider(after, glider))
     and flights.has_no_new_match(match_glider(before, glider), match_glider(after, glider))
@@ -198,11 +175,7 @@ spec fn settles_nothing(
 // Objects to a join or a match that isn't there now, and to the loss of an open flight. That
 // needn't be in the changed entry's own flight, so this goes over all of its glider's movements
 // again.
-fn settles_a_doubt(
-  before: Map<Int, Movement>,
-  after: Map<Int, Movement>,
-  glider: Glider,
-) -> Refusal? {
+fn settles_a_doubt(before: Movements, after: Movements, glider: Glider) -> Refusal? {
   claim if result is some(refusal) {
     refusal is :makes_a_join | :makes_a_match | :drops_an_open_flight
   }
@@ -221,7 +194,7 @@ fn settles_a_doubt(
 }
 
 // The flight that a tow has joined. It's none for any other entry.
-fn joined_flight(movements: Map<Int, Movement>, number: Int) -> Int? {
+fn joined_flight(movements: Movements, number: Int) -> Int? {
   require movements.has(number)
 
   if movements[number].tow is none { return none }
@@ -230,17 +203,13 @@ fn joined_flight(movements: Map<Int, Movement>, number: Int) -> Int? {
 }
 
 // What the movements would be if the entry were added.
-fn Book.movements_after(self, entry: Entry) -> Map<Int, Movement> {
+fn Book.movements_after(self, entry: Entry) -> Movements {
   var movements = copy @movements
-  apply(edit movements, entry, @entries.size + 1)
+  changes.apply(edit movements, entry, @entries.size + 1)
   movements
 }
 
-spec fn is_untouched(
-  before: Map<Int, Movement>,
-  after: Map<Int, Movement>,
-  glider: Glider,
-) -> Bool {
+spec fn is_untouched(before: Movements, after: Movements, glider: Glider) -> Bool {
   every number: Int {
     after.get(number) == before.get(number)
       or (after.get(number)?.glider != glider and before.get(number)?.glider != glider)
@@ -248,11 +217,7 @@ spec fn is_untouched(
 }
 
 // A withdrawal reorders the other gliders' movements, but that changes nothing for them.
-proof fn order_settles_nothing(
-  before: Map<Int, Movement>,
-  after: Map<Int, Movement>,
-  glider: Glider,
-) {
+proof fn order_settles_nothing(before: Movements, after: Movements, glider: Glider) {
   require every number, movement in before { movement.number == number }
   require every number, movement in after { movement.number == number }
   require is_untouched(before, after, glider)
@@ -270,92 +235,11 @@ proof fn order_settles_nothing(
   flights.order_is_ignored(joins.folded(was), joins.folded(now))
 }
 
-// A person may overrule a doubt, but not pair what can't be one flight.
-fn mismatch(takeoff: Movement, landing: Movement, now: Moment) -> Mismatch? {
-  if takeoff.kind is not :takeoff or landing.kind is not :landing { return :wrong_kinds }
-  if takeoff.glider != landing.glider { return :two_gliders }
-  if landing.at < takeoff.at { return :backward }
-  if landing.at - now > flights.clock_tolerance { return :in_the_future }
-  none
-}
-
-fn missing(movements: Map<Int, Movement>, number: Int) -> Refusal? {
-  if movements.has(number) { none } else { :no_such_movement(number) }
-}
-
-// Whether the entry with this number does what it says, and nothing else.
-pub spec fn has_effect(
-  entry: Entry,
-  number: Int,
-  before: Map<Int, Movement>,
-  after: Map<Int, Movement>,
-) -> Bool {
-  match entry.request.action {
-    :takeoff(report) | :landing(report) => after.get(number) is some(now)
-      and (now.kind is :takeoff) == (entry.request.action is :takeoff(_))
-      and (now.glider, now.at, now.pilot?.name) == (report.glider, report.at, report.pilot)
-      and (now.program, now.reported) == (entry.sender.program, entry.received)
-      and now.paired_with is none
-      and now.tow is none
-      and differs_only_at(before, after, number, number)
-    :tow(tow) => after.get(number) is some(now)
-      and now.kind is :takeoff
-      and (now.glider, now.at, now.pilot?.name) == (tow.glider, tow.at, tow.pilot)
-      and (now.program, now.reported) == (entry.sender.program, entry.received)
-      and now.paired_with is none
-      and now.tow is some(kept)
-      and (kept.number, kept.program) == (number, entry.sender.program)
-      and (kept.tug, kept.height) == (tow.tug, tow.height)
-      and differs_only_at(before, after, number, number)
-    :correct(correction) => before.get(correction.entry) is some(was)
-      and after.get(correction.entry) is some(now)
-      and (correction.pilot is none or now.pilot?.name == correction.pilot)
-      and now == Movement {
-        ..was,
-        glider: correction.glider else was.glider,
-        at: correction.at else was.at,
-        pilot: if correction.pilot is none { was.pilot } else { now.pilot },
-        reported: if correction.at is none { was.reported } else { entry.received },
-        paired_with: if correction.glider is none
-            and correction.at is none
-            and correction.pilot is none {
-          was.paired_with
-        } else {
-          none
-        },
-        tow: was.tow.map(tow => Aerotow {
-          ..tow,
-          tug: correction.tug else tow.tug,
-          height: correction.height else tow.height,
-        }),
-      }
-      and differs_only_at(before, after, correction.entry, correction.entry)
-    :withdraw(withdrawal) => not after.has(withdrawal.entry)
-      and differs_only_at(before, after, withdrawal.entry, withdrawal.entry)
-    :pair(Pairing { takeoff, landing }) => before.get(takeoff) is some(start)
-      and before.get(landing) is some(end)
-      and after.get(takeoff) == Movement { ..start, paired_with: landing }
-      and after.get(landing) == Movement { ..end, paired_with: takeoff }
-      and differs_only_at(before, after, takeoff, landing)
-  }
-}
-
-spec fn differs_only_at(
-  before: Map<Int, Movement>,
-  after: Map<Int, Movement>,
-  one: Int,
-  other: Int,
-) -> Bool {
-  every number: Int {
-    number == one or number == other or after.get(number) == before.get(number)
-  }
-}
-
 // Returns the entry's number.
 pub fn Book.add(edit self, take entry: Entry) -> Int {
   require @review(entry) is :fresh
   claim @entries == old @entries + [old entry] and result == @entries.size
-  claim has_effect(old entry, result, old @movements, @movements)
+  claim changes.has_effect(old entry, result, old @movements, @movements)
 
   // The harm: a script can't move anything to another glider or pair it, and all that it can make
   // vanish is a tow that it sent.
@@ -451,55 +335,8 @@ fn Book.append(edit self, take entry: Entry) {
   require not @positions.has(identity(entry)) and objection(@movements, entry) is none
 
   @positions[identity(entry)] = @entries.size
-  apply(edit @movements, entry, @entries.size + 1)
+  changes.apply(edit @movements, entry, @entries.size + 1)
   @entries.push(entry)
-}
-
-fn apply(edit movements: Map<Int, Movement>, entry: Entry, number: Int) {
-  match entry.request.action {
-    :takeoff(report) => movements[number] = movement_of(:takeoff, report, entry, number)
-    :landing(report) => movements[number] = movement_of(:landing, report, entry, number)
-    :tow(tow) => movements[number] = Movement {
-      ..movement_of(:takeoff, tow.report(), entry, number),
-      tow: Aerotow { number, program: entry.sender.program, tug: tow.tug, height: tow.height },
-    }
-    :correct(correction) => correct(edit movements[correction.entry], correction, entry.received)
-    :withdraw(withdrawal) => _ = movements.swap_remove(withdrawal.entry)
-    :pair(Pairing { takeoff, landing }) => {
-      movements[takeoff].paired_with = landing
-      movements[landing].paired_with = takeoff
-    }
-  }
-}
-
-fn movement_of(kind: Kind, report: Report, entry: Entry, number: Int) -> Movement {
-  Movement {
-    number,
-    program: entry.sender.program,
-    kind,
-    glider: report.glider,
-    at: report.at,
-    pilot: report.pilot.map(name => pilots.named(name)),
-    reported: entry.received,
-  }
-}
-
-fn correct(edit movement: Movement, correction: Correction, received: Moment) {
-  if correction is not Correction { glider: none, at: none, pilot: none, .. } {
-    movement.paired_with = none  // The person who paired it was looking at something else.
-  }
-
-  if correction.glider is some(glider) { movement.glider = glider }
-  if correction.pilot is some(name) { movement.pilot = pilots.named(name) }
-  if correction.at is some(time) {
-    movement.at = time
-    movement.reported = received
-  }
-
-  if edit movement.tow is some(tow) {
-    if correction.tug is some(tug) { tow.tug = tug }
-    if correction.height is some(height) { tow.height = height }
-  }
 }
 
 // One glider's flights, and its landings that wait for a person.
@@ -517,16 +354,16 @@ pub fn Book.outcome_for(self, glider: Glider) -> Outcome {
   match_glider(@movements, glider)
 }
 
-fn match_glider(movements: Map<Int, Movement>, glider: Glider) -> Outcome {
+fn match_glider(movements: Movements, glider: Glider) -> Outcome {
   flights.match_up(join_glider(movements, glider))
 }
 
-fn join_glider(movements: Map<Int, Movement>, glider: Glider) -> List<Movement> {
+fn join_glider(movements: Movements, glider: Glider) -> List<Movement> {
   joins.fold_in(of_glider(movements, glider))
 }
 
 // Every reply needs this, so it doesn't copy the other gliders' movements.
-fn of_glider(movements: Map<Int, Movement>, glider: Glider) -> List<Movement> {
+fn of_glider(movements: Movements, glider: Glider) -> List<Movement> {
   claim identical(result, movements.values().filter(movement => movement.glider == glider))
 
   movements.filter_map((_, movement) => if movement.glider == glider { movement } else { none })

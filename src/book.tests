@@ -1,4 +1,5 @@
 import ./entries { Action, Sender }
+import ./flights { Aerotow }
 import ./samples { at, book_of, correction, entry, landing, pair, takeoff, tow, withdrawal }
 import ./steps { Step, Vocabulary }
 

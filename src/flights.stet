@@ -33,6 +33,9 @@ pub data Movement {
   tow: Aerotow? = none,
 }
 
+// The takeoffs, tows and landings that haven't been withdrawn, by number and as corrected.
+pub type Movements = Map<Int, Movement>
+
 // Whether this is the entry with that number, or has been joined by it.
 pub fn Movement.stands_for(self, number: Int) -> Bool {
   @number == number or @tow?.number == number
