@@ -2,7 +2,9 @@
 import ./changes
 import ./entries { Correction, Entry, Glider, Pairing, Withdrawal }
 import ./flights { Flight, Kind, Movement, Movements, Outcome }
+import ./gliders
 import ./joins
+import ./permissions { is_safe_for_a_script }
 import ./refusals { Refusal }
 
 // What the book would do with an entry.
@@ -121,7 +123,7 @@ pub fn Book.review(self, entry: Entry) -> Review {
       and is_own_tow(@entries, withdrawal.entry, entry.sender.program)
       and @movements.get(withdrawal.entry) is some(tow)
       and (every earlier in @entries { not has_same_id(earlier, entry) })
-      and settles_nothing(@movements, @movements_after(entry), tow.glider) {
+      and is_safe_for_a_script(@movements, @movements_after(entry), tow.glider) {
     result is :fresh
   }
 
@@ -131,82 +133,25 @@ pub fn Book.review(self, entry: Entry) -> Review {
   }
 
   if objection(@movements, entry) is some(refusal) { return :refused(refusal) }
-  if entry.request.action is :correct(Correction { entry: number, .. })
-        | :withdraw(Withdrawal { entry: number, .. })
-      and not entry.sender.is_attended
-      and settles_a_doubt(@movements, @movements_after(entry), @movements[number].glider)
-        is some(refusal) {
+  if permissions.objection_to_effect(@movements, entry, @entries.size + 1) is some(refusal) {
     return :refused(refusal)
   }
 
   if entry.request.action is :pair(pairing)
-      and joined_flight(@movements, pairing.takeoff) is some(flight) {
+      and gliders.flight_joined_by(@movements, pairing.takeoff) is some(flight) {
     return :refused(:joined_tow(flight))
   }
 
   :fresh
 }
 
+spec fn Book.movements_after(self, entry: Entry) -> Movements {
+  changes.applied(@movements, entry, @entries.size + 1)
+}
+
 // Saved entries are held to these rules too, so a stricter one belongs in `review`.
 fn objection(movements: Movements, entry: Entry) -> Refusal? {
-  if needs_a_person(movements, entry) and not entry.sender.is_attended { return :needs_a_person }
-  changes.objection(movements, entry)
-}
-
-// These can take a glider off the list of those that are missing, with no certain landing.
-fn needs_a_person(movements: Movements, entry: Entry) -> Bool {
-  match entry.request.action {
-    :takeoff(_) | :tow(_) | :landing(_) => false
-    :correct(correction) => correction.glider is not none
-    :withdraw(withdrawal) => movements.get(withdrawal.entry) is some(movement)
-      and movement.tow?.program != entry.sender.program
-    :pair(_) => true
-  }
-}
-
-// Whether the glider has no new join and no new match, and each of its open flights is still open.
-spec fn settles_nothing(before: Movements, after: Movements, glider: Glider) -> Bool {
-  opaque
-  joins.has_no_new_join(join_glider(before, glider), join_glider(after, glider))
-    and flights.has_no_new_match(match_glider(before, glider), match_glider(after, glider))
-    and flights.keeps_open_flights(match_glider(before, glider), match_glider(after, glider))
-}
-
-// Objects to a join or a match that isn't there now, and to the loss of an open flight. That
-// needn't be in the changed entry's own flight, so this goes over all of its glider's movements
-// again.
-fn settles_a_doubt(before: Movements, after: Movements, glider: Glider) -> Refusal? {
-  claim if result is some(refusal) {
-    refusal is :makes_a_join | :makes_a_match | :drops_an_open_flight
-  }
-
-  claim (result is none) == settles_nothing(before, after, glider)
-
-  joined_before = join_glider(before, glider)
-  joined_after = join_glider(after, glider)
-  if joins.gains_a_join(joined_before, joined_after) { return :makes_a_join }
-
-  was = flights.match_up(joined_before)
-  now = flights.match_up(joined_after)
-  if flights.gains_a_match(was, now) { return :makes_a_match }
-  if flights.loses_an_open_flight(was, now) { return :drops_an_open_flight }
-  none
-}
-
-// The flight that a tow has joined. It's none for any other entry.
-fn joined_flight(movements: Movements, number: Int) -> Int? {
-  require movements.has(number)
-
-  if movements[number].tow is none { return none }
-  joined = join_glider(movements, movements[number].glider)
-  joined.first_where(takeoff => takeoff.number != number and takeoff.stands_for(number))?.number
-}
-
-// What the movements would be if the entry were added.
-fn Book.movements_after(self, entry: Entry) -> Movements {
-  var movements = copy @movements
-  changes.apply(edit movements, entry, @entries.size + 1)
-  movements
+  permissions.objection_to_action(movements, entry) else changes.objection(movements, entry)
 }
 
 spec fn is_untouched(before: Movements, after: Movements, glider: Glider) -> Bool {
@@ -217,11 +162,11 @@ spec fn is_untouched(before: Movements, after: Movements, glider: Glider) -> Boo
 }
 
 // A withdrawal reorders the other gliders' movements, but that changes nothing for them.
-proof fn order_settles_nothing(before: Movements, after: Movements, glider: Glider) {
+proof fn untouched_glider_is_safe(before: Movements, after: Movements, glider: Glider) {
   require every number, movement in before { movement.number == number }
   require every number, movement in after { movement.number == number }
   require is_untouched(before, after, glider)
-  claim settles_nothing(before, after, glider)
+  claim is_safe_for_a_script(before, after, glider)
 
   was = before.values().filter(movement => movement.glider == glider)
   now = after.values().filter(movement => movement.glider == glider)
@@ -259,7 +204,7 @@ pub fn Book.add(edit self, take entry: Entry) -> Int {
   // take an open flight off the sheet.
   claim if (old entry).request.action is :correct(_) | :withdraw(_)
       and not (old entry).sender.is_attended {
-    every glider: Glider { settles_nothing(old @movements, @movements, glider) }
+    every glider: Glider { is_safe_for_a_script(old @movements, @movements, glider) }
   }
 
   spec before = self
@@ -271,7 +216,7 @@ pub fn Book.add(edit self, take entry: Entry) -> Int {
         | :withdraw(Withdrawal { entry: number, .. })
       and not (old entry).sender.is_attended {
     before.movements.get(number) is some(changed)
-      and settles_nothing(before.movements, @movements, changed.glider)
+      and is_safe_for_a_script(before.movements, @movements, changed.glider)
       and every glider: Glider {
         glider == changed.glider or is_untouched(before.movements, @movements, glider)
       }
@@ -279,10 +224,10 @@ pub fn Book.add(edit self, take entry: Entry) -> Int {
 
   prove every glider: Glider {
     if is_untouched(before.movements, @movements, glider) {
-      settles_nothing(before.movements, @movements, glider)
+      is_safe_for_a_script(before.movements, @movements, glider)
     }
   } by {
-    order_settles_nothing(before.movements, @movements, glider)
+    untouched_glider_is_safe(before.movements, @movements, glider)
   }
 
   @entries.size
@@ -351,22 +296,7 @@ pub fn Book.outcome_for(self, glider: Glider) -> Outcome {
   }
 
   proof each_glider_has_its_own(self, glider)
-  match_glider(@movements, glider)
-}
-
-fn match_glider(movements: Movements, glider: Glider) -> Outcome {
-  flights.match_up(join_glider(movements, glider))
-}
-
-fn join_glider(movements: Movements, glider: Glider) -> List<Movement> {
-  joins.fold_in(of_glider(movements, glider))
-}
-
-// Every reply needs this, so it doesn't copy the other gliders' movements.
-fn of_glider(movements: Movements, glider: Glider) -> List<Movement> {
-  claim identical(result, movements.values().filter(movement => movement.glider == glider))
-
-  movements.filter_map((_, movement) => if movement.glider == glider { movement } else { none })
+  gliders.outcome(@movements, glider)
 }
 
 pub spec fn Book.movements_of(self, glider: Glider) -> [Movement] {
@@ -452,17 +382,20 @@ pub fn Book.outcome(self) -> Outcome {
 
   // The flights are those that each glider has by itself.
   claim every flight in result.flights {
-    match_glider(@movements, flight.takeoff.glider).flights.has(flight)
+    gliders.outcome(@movements, flight.takeoff.glider).flights.has(flight)
   }
 
   claim every glider: Glider {
-    every flight in match_glider(@movements, glider).flights { result.flights.has(flight) }
+    every flight in gliders.outcome(@movements, glider).flights { result.flights.has(flight) }
   }
 
   // So are the held landings.
-  claim every held in result.held { match_glider(@movements, held.landing.glider).held.has(held) }
+  claim every held in result.held {
+    gliders.outcome(@movements, held.landing.glider).held.has(held)
+  }
+
   claim every glider: Glider {
-    every held in match_glider(@movements, glider).held { result.held.has(held) }
+    every held in gliders.outcome(@movements, glider).held { result.held.has(held) }
   }
 
   var all = Outcome {}
@@ -470,21 +403,21 @@ pub fn Book.outcome(self) -> Outcome {
   prove every _, movement in @movements { by_glider[movement.glider].has(movement) }
   for _, movements in by_glider {
     invariant every flight in all.flights {
-      match_glider(@movements, flight.takeoff.glider).flights.has(flight)
+      gliders.outcome(@movements, flight.takeoff.glider).flights.has(flight)
     }
 
     invariant every glider: Glider {
       _rest.has(glider)
-        or every flight in match_glider(@movements, glider).flights { all.flights.has(flight) }
+        or every flight in gliders.outcome(@movements, glider).flights { all.flights.has(flight) }
     }
 
     invariant every held in all.held {
-      match_glider(@movements, held.landing.glider).held.has(held)
+      gliders.outcome(@movements, held.landing.glider).held.has(held)
     }
 
     invariant every glider: Glider {
       _rest.has(glider)
-        or every held in match_glider(@movements, glider).held { all.held.has(held) }
+        or every held in gliders.outcome(@movements, glider).held { all.held.has(held) }
     }
 
     outcome = flights.match_up(joins.fold_in(movements))
@@ -516,7 +449,7 @@ pub fn Book.outcome(self) -> Outcome {
 
   prove every _, takeoff in @movements {
     if takeoff.kind is :takeoff {
-      any flight in match_glider(@movements, takeoff.glider).flights {
+      any flight in gliders.outcome(@movements, takeoff.glider).flights {
         flight.takeoff.stands_for(takeoff.number)
       }
     }
@@ -524,7 +457,7 @@ pub fn Book.outcome(self) -> Outcome {
 
   prove every _, landing in @movements {
     if landing.kind is :landing {
-      own = match_glider(@movements, landing.glider)
+      own = gliders.outcome(@movements, landing.glider)
       (any held in own.held { held.landing == landing })
         or any flight in own.flights { flight.landing?.number == landing.number }
     }
@@ -613,8 +546,8 @@ proof fn each_flight_is_sound(logbook: Book, flight: Flight) {
 pub proof fn no_glider_gains_a_match(before: Book, after: Book) {
   claim if every glider: Glider {
     flights.has_no_new_match(
-      match_glider(before.movements, glider),
-      match_glider(after.movements, glider),
+      gliders.outcome(before.movements, glider),
+      gliders.outcome(after.movements, glider),
     )
   } {
     flights.has_no_new_match(before.outcome(), after.outcome())
@@ -624,8 +557,8 @@ pub proof fn no_glider_gains_a_match(before: Book, after: Book) {
 pub proof fn no_glider_loses_an_open_flight(before: Book, after: Book) {
   claim if every glider: Glider {
     flights.keeps_open_flights(
-      match_glider(before.movements, glider),
-      match_glider(after.movements, glider),
+      gliders.outcome(before.movements, glider),
+      gliders.outcome(after.movements, glider),
     )
   } {
     flights.keeps_open_flights(before.outcome(), after.outcome())

@@ -57,6 +57,12 @@ pub fn apply(edit movements: Movements, entry: Entry, number: Int) {
   }
 }
 
+// What the movements would be after `apply`.
+pub fn applied(take movements: Movements, entry: Entry, number: Int) -> Movements {
+  apply(edit movements, entry, number)
+  movements
+}
+
 fn movement_of(kind: Kind, report: Report, entry: Entry, number: Int) -> Movement {
   Movement {
     number,
