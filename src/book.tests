@@ -1,11 +1,8 @@
 import ./entries { Action, Sender }
 import ./flights { Aerotow }
-import ./samples { at, book_of, correction, entry, landing, pair, takeoff, tow, withdrawal }
-import ./steps { Step, Vocabulary }
-
-fn open_flights(actions: [Action]) -> List<Int> {
-  all = book_of(actions).outcome().flights
-  all.filter(flight => flight.landing is none).map(flight => flight.takeoff.number).sorted()
+import ./samples {
+  at, book_of, correction, doubtful_day, entry, landing, matches, open_flights, pair, takeoff, tow,
+  withdrawal,
 }
 
 test "entries are numbered in the order that they arrive" {
@@ -91,11 +88,6 @@ test "a retried withdrawal is a repeat, although its takeoff is gone" {
   expect logbook.review(entry("id-1", withdrawal(1))) == :repeat(2)
 }
 
-// The landing, which is entry 3, could end flight 1 or flight 2.
-fn doubtful_day() -> List<Action> {
-  [takeoff("K8", at(10, 0)), takeoff("K8", at(11, 0)), landing("K8", at(11, 30))]
-}
-
 fn doubts(actions: [Action]) -> List<Text> {
   book_of(actions).outcome().held.map(held => "{held.landing.number}:{held.doubt.name}")
 }
@@ -136,187 +128,6 @@ test "a person can't pair what can't be one flight" {
   expect logbook.review(entry("a", pair(2, 5))) == :refused(:impossible_pair(:backward))
   expect logbook.review(entry("a", pair(2, 6))) == :refused(:impossible_pair(:in_the_future))
   expect logbook.review(entry("a", pair(2, 9))) == :refused(:no_such_movement(9))
-}
-
-test "a script can correct a time, but can't settle a doubt" {
-  logbook = book_of(doubtful_day())
-  expect logbook.review(entry("a", correction(1, time: at(9, 0)), is_attended: false)) == :fresh
-
-  action = each(pair(2, 3), withdrawal(1), correction(1, glider: "K13"))
-  expect logbook.review(entry("a", action, is_attended: false)) == :refused(:needs_a_person)
-}
-
-// Each closed flight, as the numbers of its takeoff and its landing.
-fn matches(logbook: Book) -> List<(Int, Int)> {
-  logbook.outcome().flights
-    .filter_map(flight => (flight.takeoff.number, try flight.landing?.number))
-}
-
-// Each join, as the numbers of its takeoff and its tow.
-fn joined(logbook: Book) -> List<(Int, Int)> {
-  logbook.outcome().flights
-    .filter_map(flight => (flight.takeoff.number, try flight.takeoff.tow?.number))
-    .filter(((flight, towed)) => flight != towed)
-}
-
-// Tries corrections to every movement, and compares each with what it does when a person sends it.
-fn check_corrections_by_script(logbook: Book) {
-  // These fall before, on, between and after the times of the steps below.
-  times = [at(-4, 0), at(7, 30), at(9, 0), at(9, 30), at(10, 2), at(22, 30), at(23, 30)]
-  before = matches(logbook)
-  joined_before = joined(logbook)
-  for number, _ in logbook.movements {
-    actions = times.map(time => correction(number, time: time)) + [
-      correction(number, pilot: "ann"),
-      correction(number, pilot: "bob"),
-      correction(number, time: at(9, 30), pilot: "bob"),
-    ]
-    for action in actions {
-      // By now, a landing that was dated ahead could have happened.
-      by_person = Entry { ..entry("new", action), received: at(24, 0) }
-      by_script = Entry { ..by_person, sender: Sender { ..by_person.sender, is_attended: false } }
-      var corrected = copy logbook
-      _ = corrected.add(by_person)
-      if joined(corrected).any(found => not joined_before.has(found)) {
-        expect logbook.review(by_script) == :refused(:makes_a_join)
-      } else if matches(corrected).all(found => before.has(found)) {
-        expect logbook.review(by_script) == :fresh
-      } else {
-        expect logbook.review(by_script) == :refused(:makes_a_match)
-      }
-    }
-  }
-}
-
-const vocabulary = Vocabulary {
-  gliders: ["K8", "K8", "K8", "K8", "K8", "K13"],
-  pilots: [none, "ann", "bob"],
-  // The last of these is still to come when its entry arrives.
-  times: [at(8, 0), at(9, 0), at(10, 0), at(10, 3), at(23, 30)],
-  last_entry: 5,
-}
-
-type Steps = List<Step> where it.size <= 12
-
-// Tries withdrawing every entry, and compares each with what it does when a person sends it. The
-// screen sent them all, and is no longer attended.
-fn check_withdrawals_by_script(logbook: Book) {
-  for i, target in logbook.entries {
-    number = i + 1
-    by_sender = logbook.review(entry("new", withdrawal(number), is_attended: false))
-    by_other = logbook.review(entry("new", withdrawal(number), "treasurer", is_attended: false))
-    if not logbook.movements.has(number) {
-      expect by_sender == :refused(:no_such_movement(number)) and by_other == by_sender
-      continue
-    }
-
-    expect by_other == :refused(:needs_a_person)
-    var withdrawn = copy logbook
-    _ = withdrawn.add(entry("new", withdrawal(number)))
-    if target.request.action is not :tow(_) {
-      expect by_sender == :refused(:needs_a_person)
-    } else if joined(withdrawn).any(found => not joined(logbook).has(found)) {
-      expect by_sender == :refused(:makes_a_join)
-    } else if matches(withdrawn).any(found => not matches(logbook).has(found)) {
-      expect by_sender == :refused(:makes_a_match)
-    } else if logbook.outcome().flights
-        .any(flight => flight.takeoff.number == number and flight.landing is none) {
-      expect by_sender == :refused(:drops_an_open_flight)
-    } else {
-      expect by_sender == :fresh
-    }
-  }
-}
-
-test "a script's correction is refused exactly when it would make a join or a match" (
-  steps: Steps,
-) {
-  after_each(steps, check_corrections_by_script)
-}
-
-test "a script withdraws only its own tow, and only if that leaves every doubt for a person" (
-  steps: Steps,
-) {
-  after_each(steps, check_withdrawals_by_script)
-}
-
-fn after_each(steps: Steps, check: fn(Book)) {
-  var logbook = Book.new()
-  for i, step in steps {
-    next = entry("id-{i}", vocabulary.action(step))
-    if logbook.review(next) is :fresh { _ = logbook.add(next) }
-    check(logbook)
-  }
-}
-
-test "the same goes for the doubts that drawn steps seldom reach" {
-  one_flight = [takeoff("K8", at(8, 0)), landing("K8", at(9, 0))]
-  check_corrections_by_script(
-    book_of(
-      each(
-        // Moving a third entry out of the way closes a flight.
-        doubtful_day(),
-        one_flight + [landing("K8", at(10, 0))],
-        // Undoing a pairing leaves the flight to another landing, and as many flights are closed.
-        [takeoff("K8", at(8, 0)), landing("K8", at(9, 0)), landing("K8", at(22, 0)), pair(1, 3)],
-        // A person's pairing is half undone already.
-        one_flight + [pair(1, 2), correction(1, pilot: "ann")],
-        // A landing that was dated ahead is given the same time again.
-        [takeoff("K8", at(22, 0)), landing("K8", at(23, 30))],
-      )
-    )
-  )
-}
-
-test "a script can't make a join by getting something else out of the way" {
-  launch = [takeoff("K8", at(10, 0)), tow("K8", at(10, 2))]
-  (third, change) = each(
-    (tow("K8", at(10, 1)), correction(3, time: at(12, 0))),
-    (takeoff("K8", at(10, 1)), correction(1, time: at(12, 0))),
-    (landing("K8", at(10, 1)), correction(3, time: at(9, 0))),
-  )
-
-  logbook = book_of(launch + [third])
-  expect logbook.review(entry("a", change, is_attended: false)) == :refused(:makes_a_join)
-  check_corrections_by_script(logbook)
-}
-
-test "nor by undoing a tow's pairing" {
-  logbook =
-    book_of([tow("K8", at(10, 0)), landing("K8", at(10, 0)), pair(1, 2), takeoff("K8", at(9, 0))])
-  expect logbook.review(entry("a", correction(1, time: at(9, 0)), is_attended: false))
-    == :refused(:makes_a_join)
-}
-
-test "a script may undo a join, unless that closes a flight" {
-  logbook = book_of([takeoff("K8", at(10, 0)), tow("K8", at(10, 1)), landing("K8", at(11, 0))])
-  expect logbook.review(entry("a", correction(2, time: at(12, 0)), is_attended: false)) == :fresh
-  expect logbook.review(entry("a", correction(1, time: at(12, 0)), is_attended: false))
-    == :refused(:makes_a_match)
-}
-
-test "withdrawing a tow that has landed can still settle another flight's doubt" {
-  // A person gave the tow a landing of its own, but it still casts doubt on the next flight's.
-  paired: List<Action> = [
-    tow("K8", at(9, 0)),
-    landing("K8", at(22, 30)),
-    pair(1, 2),
-    takeoff("K8", at(10, 0)),
-    landing("K8", at(11, 0)),
-  ]
-
-  // The landing is too late for the takeoff, so it closes the second of the two tows that fit it.
-  doubled: List<Action> = [
-    tow("K8", at(10, 2)),
-    landing("K8", at(22, 1)),
-    takeoff("K8", at(10, 0)),
-    tow("K8", at(10, 0)),
-  ]
-  (day, refusal) = each((paired, Refusal.makes_a_match), (doubled, Refusal.makes_a_join))
-  logbook = book_of(day)
-  expect matches(logbook) == [(1, 2)]
-  expect logbook.review(entry("a", withdrawal(1), is_attended: false)) == :refused(refusal)
-  check_withdrawals_by_script(logbook)
 }
 
 test "a saved entry is restored unless it's a double, or no version would have taken it" {
@@ -380,62 +191,4 @@ test "only a tow has a tug or a height, and its takeoff doesn't" {
   action = each(correction(number, tug: "G-PULL"), correction(number, pilot: "Ann", height: 0))
   expect logbook.review(entry("a", action)) == :refused(:not_a_tow(number))
   expect logbook.review(entry("a", correction(9, height: 0))) == :refused(:no_such_movement(9))
-}
-
-// Each row has the ways to write one letter, and no two rows are the same letter.
-const letters: List<List<Text>> = [
-  ["a", "A"],
-  ["å", "Å", "a\u{30a}", "A\u{30a}", "\u{212b}"],
-  ["u", "U"],
-  ["ü", "Ü", "u\u{308}", "U\u{308}"],
-  ["ss", "SS", "sS", "ß", "ẞ"],
-  ["ş", "Ş", "s\u{327}", "S\u{327}"],
-  ["i", "I", "ı", "İ", "I\u{307}", "i\u{307}"],
-  ["í", "Í", "i\u{301}", "ı\u{301}", "İ\u{301}"],
-  ["í\u{307}", "I\u{301}\u{307}"],
-  ["į", "Į", "ı\u{328}", "İ\u{328}", "Į\u{307}"],
-  ["z", "Z"],
-  ["ż", "Ż", "z\u{307}"],
-  ["ệ", "Ệ", "e\u{323}\u{302}", "E\u{302}\u{323}"],
-  ["σ", "ς", "Σ"],
-  ["ι", "Ι"],
-  ["ί", "Ί", "Ι\u{301}"],
-  ["ж", "Ж"],
-  ["-a", "-A"],
-  ["a a", "A a"],
-]
-
-const ends: List<Text> = ["", " ", "  ", "\t", "\u{a0}"]
-
-// Whether a tow and a landing both take these names for one pilot, or else both for two.
-fn expect_pilots(first: Str, second: Str, are_one: Bool) {
-  up = takeoff("K8", at(10, 0), first)
-  down = landing("K8", at(11, 0), second)
-  expect open_flights([up, tow("K8", at(10, 1), second)]) == if are_one { [1] } else { [1, 2] }
-  expect open_flights([up, down]).is_empty() == are_one
-}
-
-test "two names are one pilot exactly when they have the same letters" {
-  (one, other) = (each(0..letters.size), each(0..letters.size))
-  for first in letters[one] {
-    for second in letters[other] { expect_pilots("N{first}n", "n{second}N", one == other) }
-  }
-}
-
-type Choices = List<(u8, u8, u8)> where 1 <= it.size <= 8
-
-test "a name is one pilot however it's written, and another with a letter more" (
-  choices: Choices,
-  padding: [u8; 4],
-) {
-  var first = "", second = ""
-  for (letter, one, other) in choices {
-    spellings = letters[Int(letter) % letters.size]
-    first.add(spellings[Int(one) % spellings.size])
-    second.add(spellings[Int(other) % spellings.size])
-  }
-
-  pads = padding.map(choice => ends[Int(choice) % ends.size])
-  expect_pilots("{pads[0]}{first}{pads[1]}", "{pads[2]}{second}{pads[3]}", true)
-  expect_pilots("{pads[0]}{first}{pads[1]}", "{pads[2]}{second}e{pads[3]}", false)
 }

@@ -52,3 +52,19 @@ pub fn book_of(actions: [Action]) -> Book {
   for i, action in actions { _ = logbook.add(entry("id-{i}", action)) }
   logbook
 }
+
+// The landing, which is entry 3, could end flight 1 or flight 2.
+pub fn doubtful_day() -> List<Action> {
+  [takeoff("K8", at(10, 0)), takeoff("K8", at(11, 0)), landing("K8", at(11, 30))]
+}
+
+pub fn open_flights(actions: [Action]) -> List<Int> {
+  all = book_of(actions).outcome().flights
+  all.filter(flight => flight.landing is none).map(flight => flight.takeoff.number).sorted()
+}
+
+// Each closed flight, as the numbers of its takeoff and its landing.
+pub fn matches(logbook: Book) -> List<(Int, Int)> {
+  logbook.outcome().flights
+    .filter_map(flight => (flight.takeoff.number, try flight.landing?.number))
+}
