@@ -28,7 +28,7 @@ proof fn untouched_glider_is_safe(before: Movements, after: Movements, glider: G
 }
 
 // Whether a movement in `Book.joined` has its entry's time and pairing, and a landing is unchanged.
-spec fn is_from(logbook: Book, glider: Glider, now: Movement) -> Bool {
+spec fn agrees_with_its_entry(logbook: Book, glider: Glider, now: Movement) -> Bool {
   now.glider == glider
     and logbook.movements.get(now.number) is some(was)
     and (was.kind, was.glider, was.at, was.paired_with)
@@ -36,7 +36,8 @@ spec fn is_from(logbook: Book, glider: Glider, now: Movement) -> Bool {
     and (now.kind is :takeoff or now == was)
 }
 
-spec fn is_kept(logbook: Book, was: Movement) -> Bool {
+// Whether a landing is still in `Book.joined`, or a takeoff or a tow is part of a launch there.
+spec fn survives_joining(logbook: Book, was: Movement) -> Bool {
   own = logbook.joined(was.glider)
   if was.kind is :landing {
     own.has(was)
@@ -53,7 +54,9 @@ spec fn has_each_tow_once(joined: [Movement]) -> Bool {
   }
 }
 
-spec fn is_sound(logbook: Book, flight: Flight) -> Bool {
+// Whether the flight's tow, if it has one, is in the book for the same glider, and is no later than
+// the flight's landing.
+spec fn agrees_with_its_tow(logbook: Book, flight: Flight) -> Bool {
   if flight.takeoff.tow is some(kept) {
     logbook.movements.get(kept.number) is some(tow)
       and tow.tow == kept
@@ -71,7 +74,10 @@ proof fn has_its_entries(logbook: Book, glider: Glider) {
 
 proof fn each_glider_has_its_own(logbook: Book, glider: Glider) {
   claim flights.has_distinct_numbers(logbook.joined(glider))
-  claim every movement in logbook.joined(glider) { is_from(logbook, glider, movement) }
+  claim every movement in logbook.joined(glider) {
+    agrees_with_its_entry(logbook, glider, movement)
+  }
+
   claim has_each_tow_once(logbook.joined(glider))
 
   joins.keeps_numbers_distinct(logbook.movements_of(glider))
@@ -79,21 +85,21 @@ proof fn each_glider_has_its_own(logbook: Book, glider: Glider) {
   joins.hides_no_launch(logbook.movements_of(glider))
 }
 
-proof fn each_is_kept(logbook: Book, movement: Movement) {
+proof fn each_survives_joining(logbook: Book, movement: Movement) {
   require logbook.movements.get(movement.number) == movement
-  claim is_kept(logbook, movement)
+  claim survives_joining(logbook, movement)
 
   joins.loses_nothing(logbook.movements_of(movement.glider))
 }
 
-proof fn each_flight_is_sound(logbook: Book, flight: Flight) {
+proof fn each_flight_agrees_with_its_tow(logbook: Book, flight: Flight) {
   require logbook.joined(flight.takeoff.glider).has(flight.takeoff)
   require if flight.landing is some(landing) {
     logbook.joined(flight.takeoff.glider).has(landing)
       and flights.ends_flight(logbook.joined(flight.takeoff.glider), flight.takeoff, landing)
   }
 
-  claim is_sound(logbook, flight)
+  claim agrees_with_its_tow(logbook, flight)
 
   glider = flight.takeoff.glider
   has_its_entries(logbook, glider)

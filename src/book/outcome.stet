@@ -147,17 +147,17 @@ pub fn Book.outcome(self) -> Outcome {
   }
 
   prove every glider: Glider {
-    every movement in @joined(glider) { is_from(self, glider, movement) }
+    every movement in @joined(glider) { agrees_with_its_entry(self, glider, movement) }
   } by {
     each_glider_has_its_own(self, glider)
   }
 
-  prove every _, movement in @movements { is_kept(self, movement) } by {
-    each_is_kept(self, movement)
+  prove every _, movement in @movements { survives_joining(self, movement) } by {
+    each_survives_joining(self, movement)
   }
 
-  prove every flight in all.flights { is_sound(self, flight) } by {
-    each_flight_is_sound(self, flight)
+  prove every flight in all.flights { agrees_with_its_tow(self, flight) } by {
+    each_flight_agrees_with_its_tow(self, flight)
   }
 
   prove every glider: Glider { has_each_tow_once(@joined(glider)) } by {
