@@ -8,7 +8,7 @@ import ./book { Book }
 pub fn render(logbook: Book, from: Date, to: Date, local: Zone) -> Text {
   towed = logbook.outcome().flights
     .filter(flight => from <= local.to_local(flight.takeoff.at).date <= to)
-    .filter_map(flight => (flight, try flight.takeoff.tow))
+    .filter_map(flight => (flight, try flight.takeoff.aerotow()))
 
   var text = "date,time,tow,flight,glider,pilot,tug,height,state\n"
   for (flight, tow) in towed.sorted_by(((flight, tow)) => (flight.takeoff.at, tow.number)) {

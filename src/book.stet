@@ -35,12 +35,14 @@ pub type Book {
   claim every number, movement in @movements {
     1 <= number <= @entries.size and movement.number == number
   }
+  // Joins aren't kept here, so each tow is still by itself.
   claim every number, movement in @movements {
-    (movement.tow is not none) == (@entries[number - 1].request.action is :tow(_))
-      and if movement.tow is some(tow) { tow.number == number and movement.kind is :takeoff }
+    movement.kind is not :towed_takeoff(_)
+      and (movement.kind is :tow(_)) == (@entries[number - 1].request.action is :tow(_))
+      and if movement.kind is :tow(tow) { tow.number == number }
   }
   claim every number, movement in @movements {
-    if movement.tow is some(tow) { tow.program == @entries[number - 1].sender.program }
+    if movement.kind is :tow(tow) { tow.program == @entries[number - 1].sender.program }
   }
   // What's withdrawn never comes back.
   claim every entry in @entries {
@@ -51,8 +53,8 @@ pub type Book {
   // A takeoff, a tow or a landing stands until a person withdraws it, or a tow's own program does.
   claim every i in 0..@entries.size {
     match @entries[i].request.action {
-      :takeoff(_) | :tow(_) =>
-        @movements.get(i + 1)?.kind == Kind.takeoff or is_withdrawn(@entries, i + 1)
+      :takeoff(_) => @movements.get(i + 1)?.kind == Kind.takeoff or is_withdrawn(@entries, i + 1)
+      :tow(_) => @movements.get(i + 1)?.kind is some(:tow(_)) or is_withdrawn(@entries, i + 1)
       :landing(_) => @movements.get(i + 1)?.kind == Kind.landing or is_withdrawn(@entries, i + 1)
       else => not @movements.has(i + 1)
     }
@@ -67,7 +69,7 @@ pub type Book {
     every _, other in @movements {
       if flights.name_each_other(one, other) {
         one.glider == other.glider
-          and one.kind != other.kind
+          and one.is_launch() != other.is_launch()
           and (one.kind is :landing or one.at <= other.at)
       }
     }
@@ -169,7 +171,7 @@ pub fn Book.add(edit self, take entry: Entry) -> Int {
   claim if not (old entry).sender.is_attended {
     every number, was in old @movements {
       if @movements.get(number) is some(now) {
-        now.kind == was.kind
+        now.is_launch() == was.is_launch()
           and now.glider == was.glider
           and (now.paired_with is none or now.paired_with == was.paired_with)
       } else {

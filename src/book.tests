@@ -179,8 +179,8 @@ test "a tug or a height is corrected by any program, and alone undoes no pairing
   var logbook = book_of(day)
   _ = logbook.add(entry("a", correction(1, height: 300), is_attended: false))
   _ = logbook.add(entry("b", correction(1, tug: "G-PULL"), is_attended: false))
-  expect logbook.movements[1].tow
-    == Aerotow { number: 1, program: "screen", tug: "G-PULL", height: 300 }
+  expect logbook.movements[1].kind
+    == :tow(Aerotow { number: 1, program: "screen", tug: "G-PULL", height: 300 })
   expect matches(logbook) == [(1, 2)]
   expect open_flights(day + [correction(1, pilot: "Ann", height: 300)]) == [1]
 }

@@ -15,7 +15,7 @@ pub fn objection(movements: Movements, entry: Entry) -> Refusal? {
       missing(movements, number)
     :correct(Correction { entry: number, .. }) => {
       movement = movements.get(number) else return :no_such_movement(number)
-      if movement.tow is none { :not_a_tow(number) } else { none }
+      if movement.kind is not :tow(_) { :not_a_tow(number) } else { none }
     }
     :withdraw(withdrawal) => missing(movements, withdrawal.entry)
     :pair(pairing) => {
@@ -28,7 +28,7 @@ pub fn objection(movements: Movements, entry: Entry) -> Refusal? {
 
 // A person may overrule a doubt, but not pair what can't be one flight.
 fn mismatch(takeoff: Movement, landing: Movement, now: Moment) -> Mismatch? {
-  if takeoff.kind is not :takeoff or landing.kind is not :landing { return :wrong_kinds }
+  if not takeoff.is_launch() or landing.kind is not :landing { return :wrong_kinds }
   if takeoff.glider != landing.glider { return :two_gliders }
   if landing.at < takeoff.at { return :backward }
   if landing.at - now > flights.clock_tolerance { return :in_the_future }
@@ -44,9 +44,9 @@ pub fn apply(edit movements: Movements, entry: Entry, number: Int) {
   match entry.request.action {
     :takeoff(report) => movements[number] = movement_of(:takeoff, report, entry, number)
     :landing(report) => movements[number] = movement_of(:landing, report, entry, number)
-    :tow(tow) => movements[number] = Movement {
-      ..movement_of(:takeoff, tow.report(), entry, number),
-      tow: Aerotow { number, program: entry.sender.program, tug: tow.tug, height: tow.height },
+    :tow(tow) => {
+      aerotow = Aerotow { number, program: entry.sender.program, tug: tow.tug, height: tow.height }
+      movements[number] = movement_of(:tow(aerotow), tow.report(), entry, number)
     }
     :correct(correction) => correct(edit movements[correction.entry], correction, entry.received)
     :withdraw(withdrawal) => _ = movements.swap_remove(withdrawal.entry)
@@ -63,7 +63,7 @@ pub fn applied(take movements: Movements, entry: Entry, number: Int) -> Movement
   movements
 }
 
-fn movement_of(kind: Kind, report: Report, entry: Entry, number: Int) -> Movement {
+fn movement_of(take kind: Kind, report: Report, entry: Entry, number: Int) -> Movement {
   Movement {
     number,
     program: entry.sender.program,
@@ -87,7 +87,7 @@ fn correct(edit movement: Movement, correction: Correction, received: Moment) {
     movement.reported = received
   }
 
-  if edit movement.tow is some(tow) {
+  if edit movement.kind is :tow(tow) {
     if correction.tug is some(tug) { tow.tug = tug }
     if correction.height is some(height) { tow.height = height }
   }
@@ -97,18 +97,20 @@ fn correct(edit movement: Movement, correction: Correction, received: Moment) {
 pub spec fn has_effect(entry: Entry, number: Int, before: Movements, after: Movements) -> Bool {
   match entry.request.action {
     :takeoff(report) | :landing(report) => after.get(number) is some(now)
-      and (now.kind is :takeoff) == (entry.request.action is :takeoff(_))
+      and (if entry.request.action is :takeoff(_) {
+        now.kind is :takeoff
+      } else {
+        now.kind is :landing
+      })
       and (now.glider, now.at, now.pilot?.name) == (report.glider, report.at, report.pilot)
       and (now.program, now.reported) == (entry.sender.program, entry.received)
       and now.paired_with is none
-      and now.tow is none
       and differs_only_at(before, after, number, number)
     :tow(tow) => after.get(number) is some(now)
-      and now.kind is :takeoff
       and (now.glider, now.at, now.pilot?.name) == (tow.glider, tow.at, tow.pilot)
       and (now.program, now.reported) == (entry.sender.program, entry.received)
       and now.paired_with is none
-      and now.tow is some(kept)
+      and now.kind is :tow(kept)
       and (kept.number, kept.program) == (number, entry.sender.program)
       and (kept.tug, kept.height) == (tow.tug, tow.height)
       and differs_only_at(before, after, number, number)
@@ -128,11 +130,15 @@ pub spec fn has_effect(entry: Entry, number: Int, before: Movements, after: Move
         } else {
           none
         },
-        tow: was.tow.map(tow => Aerotow {
-          ..tow,
-          tug: correction.tug else tow.tug,
-          height: correction.height else tow.height,
-        }),
+        kind: if was.kind is :tow(tow) {
+          :tow(Aerotow {
+            ..tow,
+            tug: correction.tug else tow.tug,
+            height: correction.height else tow.height,
+          })
+        } else {
+          was.kind
+        },
       }
       and differs_only_at(before, after, correction.entry, correction.entry)
     :withdraw(withdrawal) => not after.has(withdrawal.entry)

@@ -97,18 +97,12 @@ test "after any entries, each movement is in one place, and a replay agrees" (st
     outcome = logbook.book.outcome()
     shown = outcome.flights.map(flight => flight.takeoff.number)
       + outcome.flights.filter_map(flight => flight.landing?.number)
-      + outcome.flights.filter_map(flight => {
-        if flight.takeoff.tow?.number != flight.takeoff.number {
-          flight.takeoff.tow?.number
-        } else {
-          none
-        }
-      })
+      + outcome.flights.filter_map(flight => flight.takeoff.joined_tow())
       + outcome.held.map(held => held.landing.number)
     expect shown.sorted() == logbook.book.movements.keys().sorted()
     expect outcome.flights.all(flight => (flight.landing?.at else at(99, 0)) >= flight.takeoff.at)
     for flight in outcome.flights {
-      towed = logbook.book.movements[flight.takeoff.tow?.number else continue]
+      towed = logbook.book.movements[flight.takeoff.aerotow()?.number else continue]
       expect (flight.landing?.at else at(99, 0)) >= towed.at
     }
   }

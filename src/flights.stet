@@ -13,13 +13,17 @@ pub const shortest_turnaround = 5m
 // How far the watch at the launch point may be ahead of the computer's clock.
 pub const clock_tolerance = 2m
 
-pub type Kind = takeoff | landing
+// All but a landing are launches, and matching treats them alike.
+pub type Kind =
+  | takeoff                 // a takeoff by itself
+  | tow(Aerotow)            // a tow by itself
+  | towed_takeoff(Aerotow)  // a takeoff that a tow has joined, which only `joins.fold_in` makes
+  | landing
 
 // What a tow says that a takeoff doesn't. `number` and `program` are the tow's entry's.
 pub data Aerotow { number: Int, program: Label, tug: Glider, height: Height }
 
-// A takeoff or a landing. `number` and `program` are its entry's. A tow is a takeoff that has a
-// `tow`, and so is a takeoff once `joins.fold_in` has given it one.
+// A launch or a landing. `number` and `program` are its entry's, or in a join, the takeoff's.
 pub data Movement {
   number: Int,
   program: Label,
@@ -30,15 +34,35 @@ pub data Movement {
   reported: Moment,
   // The movement that a person paired this one with. It counts only while each names the other.
   paired_with: Int? = none,
-  tow: Aerotow? = none,
 }
 
 // The takeoffs, tows and landings that haven't been withdrawn, by number and as corrected.
 pub type Movements = Map<Int, Movement>
 
+pub fn Movement.is_launch(self) -> Bool {
+  claim result == (@kind is :takeoff | :tow(_) | :towed_takeoff(_))
+
+  @kind is not :landing
+}
+
+// The tow to bill for this launch, whether it's by itself or has joined a takeoff.
+pub fn Movement.aerotow(self) -> read Aerotow? {
+  claim if @kind is :tow(tow) | :towed_takeoff(tow) { result == tow } else { result is none }
+
+  match @kind {
+    :tow(tow) | :towed_takeoff(tow) => tow
+    :takeoff | :landing => none
+  }
+}
+
+// The number of the tow that has joined this takeoff.
+pub fn Movement.joined_tow(self) -> Int? {
+  if @kind is :towed_takeoff(tow) { tow.number } else { none }
+}
+
 // Whether this is the entry with that number, or has been joined by it.
 pub fn Movement.stands_for(self, number: Int) -> Bool {
-  @number == number or @tow?.number == number
+  @number == number or @joined_tow() == number
 }
 
 pub table Doubt  | reason: Str {
@@ -55,7 +79,7 @@ pub table Doubt  | reason: Str {
   takeoff_paired | "a person paired its takeoff with another landing"
 }
 
-// A glider is unaccounted for while it has a flight with no landing.
+// A glider is unaccounted for while it has a flight with no landing. `takeoff` is any launch.
 pub data Flight { takeoff: Movement, landing: Movement? }
 
 // A landing that closes no flight, and waits for a person.
@@ -91,7 +115,7 @@ pub spec fn keeps_open_flights(before: Outcome, after: Outcome) -> Bool {
 
 // The rule for a match that needs no person, in terms of all of the glider's movements.
 pub spec fn is_beyond_doubt(all: [Movement], takeoff: Movement, landing: Movement) -> Bool {
-  takeoff.kind is :takeoff
+  takeoff.is_launch()
     and landing.kind is :landing
     and takeoff.number <= landing.number
     and 0s < landing.at - takeoff.at <= 12h
@@ -111,16 +135,17 @@ spec fn is_unrelated(
   landing: Movement,
 ) -> Bool {
   if other.at < takeoff.at {
-    match other.kind {
-      :takeoff => landing.at - other.at > 12h
+    if other.is_launch() {
+      landing.at - other.at > 12h
         or any end in all { end.kind is :landing and other.at <= end.at < takeoff.at }
-      :landing => landing.at - other.at > 5m
+    } else {
+      landing.at - other.at > 5m
     }
   } else {
     other.at > landing.at
-      and (other.kind is :takeoff
+      and (other.is_launch()
         or other.at - takeoff.at > 12h
-        or any start in all { start.kind is :takeoff and landing.at < start.at <= other.at })
+        or any start in all { start.is_launch() and landing.at < start.at <= other.at })
   }
 }
 
@@ -129,7 +154,7 @@ pub spec fn ends_flight(all: [Movement], takeoff: Movement, landing: Movement) -
   if takeoff.paired_with is none and landing.paired_with is none {
     is_beyond_doubt(all, takeoff, landing)
   } else {
-    takeoff.kind is :takeoff and landing.kind is :landing and name_each_other(takeoff, landing)
+    takeoff.is_launch() and landing.kind is :landing and name_each_other(takeoff, landing)
   }
 }
 
@@ -169,7 +194,7 @@ pub fn match_up(movements: [Movement]) -> Outcome {
   }
 
   claim every flight in result.flights {
-    movements.has(flight.takeoff) and flight.takeoff.kind is :takeoff
+    movements.has(flight.takeoff) and flight.takeoff.is_launch()
   }
 
   claim every held in result.held {
@@ -178,7 +203,7 @@ pub fn match_up(movements: [Movement]) -> Outcome {
 
   // No takeoff drops off the sheet.
   claim every takeoff in movements {
-    if takeoff.kind is :takeoff {
+    if takeoff.is_launch() {
       any flight in result.flights { flight.takeoff == takeoff }
     }
   }
@@ -194,7 +219,7 @@ pub fn match_up(movements: [Movement]) -> Outcome {
   // The harm: if a glider's last news is a takeoff, and nobody has stepped in, it isn't home.
   claim every flight in result.flights {
     if flight.takeoff.paired_with is none
-        and every other in movements { other.kind is :takeoff or other.at <= flight.takeoff.at } {
+        and every other in movements { other.is_launch() or other.at <= flight.takeoff.at } {
       flight.landing is none
     }
   }
@@ -209,30 +234,28 @@ pub fn match_up(movements: [Movement]) -> Outcome {
   }
 
   // In a tie the takeoff comes first, so that a cable break leaves the flights around it alone.
-  timeline = movements.sorted_by(movement => (movement.at, Int(movement.kind)))
+  timeline = movements.sorted_by(movement => (movement.at, movement.kind is :landing))
   var outcome = Outcome {}
   for position, movement in timeline {
     invariant every i in 0..position {
-      if timeline[i].kind is :takeoff {
+      if timeline[i].is_launch() {
         outcome.flights.has(Flight { takeoff: timeline[i], landing: landing_of(timeline, i) })
       } else {
         doubt_about(timeline, i) is none or any held in outcome.held { held.landing == timeline[i] }
       }
     }
 
-    match movement.kind {
-      :takeoff =>
-        outcome.flights.push(Flight { takeoff: movement, landing: landing_of(timeline, position) })
-      :landing => if doubt_about(timeline, position) is some(doubt) {
-        outcome.held.push(Held { landing: movement, doubt })
-      }
+    if movement.is_launch() {
+      outcome.flights.push(Flight { takeoff: movement, landing: landing_of(timeline, position) })
+    } else if doubt_about(timeline, position) is some(doubt) {
+      outcome.held.push(Held { landing: movement, doubt })
     }
   }
 
   prove every i in 0..timeline.size {
     if timeline[i].kind is :landing and doubt_about(timeline, i) is none {
       any j in 0..timeline.size {
-        timeline[j].kind is :takeoff and landing_of(timeline, j)?.number == timeline[i].number
+        timeline[j].is_launch() and landing_of(timeline, j)?.number == timeline[i].number
       }
     }
   } by {
@@ -261,7 +284,7 @@ proof fn closes_a_flight(timeline: [Movement], position: Size) {
       and timeline[position].kind is :landing
       and doubt_about(timeline, position) is none {
     any j in 0..timeline.size {
-      timeline[j].kind is :takeoff and landing_of(timeline, j)?.number == timeline[position].number
+      timeline[j].is_launch() and landing_of(timeline, j)?.number == timeline[position].number
     }
   }
 }
@@ -275,7 +298,7 @@ fn landing_of(timeline: [Movement], position: Size) -> Movement? {
 
 fn partner_of(timeline: [Movement], movement: Movement) -> Movement? {
   copy timeline.first_where(other => {
-    other.kind != movement.kind
+    other.is_launch() != movement.is_launch()
       and other.paired_with == movement.number
       and movement.paired_with == other.number
   })
@@ -291,7 +314,7 @@ fn doubt_about(timeline: [Movement], position: Size) -> Doubt? {
 
   if landing.at - landing.reported > clock_tolerance { return :in_the_future }
   takeoff = timeline.get(position - 1) else return :no_takeoff
-  if takeoff.kind is not :takeoff { return :no_takeoff }
+  if not takeoff.is_launch() { return :no_takeoff }
   if landing.at == takeoff.at { return :same_time }
   if landing.at - takeoff.at > longest_flight { return :too_long }
   if takeoff.paired_with is not none { return :takeoff_paired }
@@ -300,7 +323,7 @@ fn doubt_about(timeline: [Movement], position: Size) -> Doubt? {
 
   if timeline.get(position - 2) is some(earlier) {
     gap = landing.at - earlier.at
-    if earlier.kind is :takeoff and gap <= longest_flight { return :two_takeoffs }
+    if earlier.is_launch() and gap <= longest_flight { return :two_takeoffs }
     if earlier.kind is :landing and gap <= shortest_turnaround { return :repeated }
   }
 

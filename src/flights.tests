@@ -74,20 +74,20 @@ test "a landing that names another pilot is held" {
 
 // The rule again, slowly: it compares a pair with every other movement, and sorts nothing.
 fn model_matches(all: [Movement], takeoff: Movement, landing: Movement) -> Bool {
-  if takeoff.kind is :landing or landing.kind is :takeoff { return false }
+  if takeoff.kind is :landing or landing.kind is not :landing { return false }
   if not (0s < landing.at - takeoff.at <= 12h) or landing.number < takeoff.number { return false }
   others = all.filter(other => other.number != takeoff.number and other.number != landing.number)
   others.all(other => {
     is_apart = other.at < takeoff.at or other.at > landing.at
     is_apart and match other.kind {
-      :takeoff => other.at > landing.at
+      :takeoff | :tow(_) | :towed_takeoff(_) => other.at > landing.at
         or landing.at - other.at > 12h
         or all.any(end => end.kind is :landing and other.at <= end.at < takeoff.at)
       :landing => if other.at < takeoff.at {
         landing.at - other.at > 5m
       } else {
         other.at - takeoff.at > 12h
-          or all.any(start => start.kind is :takeoff and landing.at < start.at <= other.at)
+          or all.any(start => start.kind is not :landing and landing.at < start.at <= other.at)
       }
     }
   })
@@ -98,7 +98,7 @@ test "every day of up to four movements agrees with the model" {
 
   // The gaps between these times fall on both sides of each limit.
   times = [at(8, 0), at(8, 2), at(8, 5), at(8, 6), at(20, 2), at(20, 6)]
-  choices = times.flat_map(time => Kind.all.map(kind => movement(kind, time)))
+  choices = times.flat_map(time => [movement(:takeoff, time), movement(:landing, time)])
   size = each(1..=4)
   for code in 0..choices.size.pow(size) {
     all = numbered(List.filled_by(size, i => choices[code / choices.size.pow(i) % choices.size]))

@@ -23,7 +23,7 @@ fn of_glider(movements: Movements, glider: Glider) -> List<Movement> {
 pub fn flight_joined_by(movements: Movements, number: Int) -> Int? {
   require movements.has(number)
 
-  if movements[number].tow is none { return none }
+  if movements[number].kind is not :tow(_) { return none }
   joined(movements, movements[number].glider)
-    .first_where(takeoff => takeoff.number != number and takeoff.stands_for(number))?.number
+    .first_where(takeoff => takeoff.joined_tow() == number)?.number
 }

@@ -9,15 +9,13 @@ const widest_gap = 3m
 // Whether they could be one launch, in terms of all of the glider's movements.
 spec fn is_fit(all: [Movement], takeoff: Movement, tow: Movement) -> Bool {
   takeoff.kind is :takeoff
-    and takeoff.tow is none
-    and tow.kind is :takeoff
-    and tow.tow is not none
+    and tow.kind is :tow(_)
     and takeoff.at - tow.at <= 3m
     and tow.at - takeoff.at <= 3m
     and tow.paired_with is none
     and pilots.could_be_one(takeoff.pilot, tow.pilot)
     and every other in all {
-      other.kind is :takeoff
+      other.is_launch()
         or (other.at < takeoff.at and other.at < tow.at)
         or (other.at > takeoff.at and other.at > tow.at)
     }
@@ -38,8 +36,12 @@ pub spec fn folded(all: [Movement]) -> [Movement] {
 
 spec fn what_stands(all: [Movement], movement: Movement) -> Movement? {
   if any takeoff in all { is_join(all, takeoff, movement) } { return none }
-  tow = all.first_where(other => is_join(all, movement, other)) else return movement
-  Movement { ..movement, pilot: movement.pilot else tow.pilot, tow: tow.tow }
+  if all.first_where(other => is_join(all, movement, other)) is some(tow)
+      and tow.kind is :tow(aerotow) {
+    Movement { ..movement, kind: :towed_takeoff(aerotow), pilot: movement.pilot else tow.pilot }
+  } else {
+    movement
+  }
 }
 
 spec fn is_in_order(timeline: [Movement]) -> Bool {
@@ -56,19 +58,19 @@ type Timelines {
   landings: List<Movement>,
 }
   claim is_in_order(@takeoffs) and is_in_order(@tows) and is_in_order(@landings)
-  claim every one in @takeoffs { @all.has(one) and one.kind is :takeoff and one.tow is none }
-  claim every one in @tows {
-    @all.has(one) and one.kind is :takeoff and one.tow is not none
-  }
+  claim every one in @takeoffs { @all.has(one) and one.kind is :takeoff }
+  claim every one in @tows { @all.has(one) and one.kind is :tow(_) }
   claim every one in @landings { @all.has(one) and one.kind is :landing }
-  claim every one in @all { @takeoffs.has(one) or @tows.has(one) or @landings.has(one) }
+  claim every one in @all {
+    @takeoffs.has(one) or @tows.has(one) or @landings.has(one) or one.kind is :towed_takeoff(_)
+  }
 
 fn Timelines.new(all: [Movement]) -> Timelines {
   in_order = all.sorted_by(movement => movement.at)
   Timelines {
     all,
-    takeoffs: in_order.filter(movement => movement.kind is :takeoff and movement.tow is none),
-    tows: in_order.filter(movement => movement.kind is :takeoff and movement.tow is not none),
+    takeoffs: in_order.filter(movement => movement.kind is :takeoff),
+    tows: in_order.filter(movement => movement.kind is :tow(_)),
     landings: in_order.filter(movement => movement.kind is :landing),
   }
 }
@@ -78,7 +80,7 @@ pub fn fold_in(movements: [Movement]) -> List<Movement> {
   claim result == folded(movements)
 
   // Without tows there's nothing to sort.
-  if movements.all(movement => movement.tow is none) { return copy movements }
+  if movements.all(movement => movement.kind is not :tow(_)) { return copy movements }
   fold_each(movements)
 }
 
@@ -94,8 +96,8 @@ fn Timelines.fold(self, movement: Movement) -> Movement? {
   claim if @all.has(movement) { result == what_stands(@all, movement) }
 
   other = @partner_of(movement) else return movement
-  if movement.tow is not none { return none }
-  Movement { ..movement, pilot: movement.pilot else other.pilot, tow: other.tow }
+  :tow(aerotow) = other.kind else return none
+  Movement { ..movement, kind: :towed_takeoff(aerotow), pilot: movement.pilot else other.pilot }
 }
 
 // The tow that a takeoff joins, or the takeoff that a tow joins.
@@ -107,7 +109,7 @@ fn Timelines.partner_of(self, movement: Movement) -> read Movement? {
     }
   }
 
-  if movement.kind is :landing { return none }
+  if movement.kind is not :takeoff | :tow(_) { return none }
   other = try @only_fit(movement)
   if @only_fit(other) is none { none } else { other }
 }
@@ -117,7 +119,7 @@ spec fn fit_each_other(all: [Movement], one: Movement, other: Movement) -> Bool 
 }
 
 fn Timelines.only_fit(self, launch: Movement) -> read Movement? {
-  require launch.kind is :takeoff
+  require launch.kind is :takeoff | :tow(_)
   claim if result is some(only) {
     @all.has(only)
       and fit_each_other(@all, launch, only)
@@ -138,29 +140,27 @@ fn Timelines.only_fit(self, launch: Movement) -> read Movement? {
 
 // The tows around a takeoff, or the takeoffs around a tow.
 fn Timelines.near(self, launch: Movement) -> [Movement] {
+  require launch.kind is :takeoff | :tow(_)
   claim every other in result { @all.has(other) and are_near(launch, other) }
   claim every other in @all {
     if are_near(launch, other) { result.has(other) }
   }
 
-  others = if launch.tow is none { @tows[..] } else { @takeoffs[..] }
+  others = if launch.kind is :takeoff { @tows[..] } else { @takeoffs[..] }
   between(others, launch.at - widest_gap, launch.at + widest_gap)
 }
 
 spec fn are_near(launch: Movement, other: Movement) -> Bool {
-  other.kind is :takeoff
-    and (launch.tow is none) != (other.tow is none)
+  (launch.kind, other.kind) is (:takeoff, :tow(_)) | (:tow(_), :takeoff)
     and launch.at - other.at <= 3m
     and other.at - launch.at <= 3m
 }
 
 // For a takeoff and a tow that are near enough in time, in either order.
 fn Timelines.fits(self, one: Movement, other: Movement) -> Bool {
-  claim if one.kind is :takeoff and are_near(one, other) {
-    result == fit_each_other(@all, one, other)
-  }
+  claim if are_near(one, other) { result == fit_each_other(@all, one, other) }
 
-  (takeoff, tow) = if one.tow is none { (one, other) } else { (other, one) }
+  (takeoff, tow) = if one.kind is :takeoff { (one, other) } else { (other, one) }
   if tow.paired_with is not none or pilots.differ(takeoff.pilot, tow.pilot) { return false }
   between(@landings, min(one.at, other.at), max(one.at, other.at)).is_empty()
 }
@@ -180,17 +180,21 @@ fn between(timeline: [Movement], from: Moment, to: Moment) -> [Movement] {
 // What the book guarantees of the movements that it passes in.
 pub spec fn are_entries(all: [Movement]) -> Bool {
   flights.has_distinct_numbers(all) and every one in all {
-    if one.tow is some(tow) { one.kind is :takeoff and tow.number == one.number }
+    one.kind is not :towed_takeoff(_) and if one.kind is :tow(tow) { tow.number == one.number }
   }
+}
+
+// Whether it's the same movement, or the same takeoff with a tow and perhaps the tow's pilot.
+pub spec fn is_made_from(now: Movement, was: Movement) -> Bool {
+  now == was
+    or (was.kind is :takeoff
+      and now.kind is :towed_takeoff(_)
+      and now == Movement { ..was, kind: now.kind, pilot: now.pilot })
 }
 
 pub proof fn makes_nothing_up(all: [Movement]) {
   claim every now in folded(all) {
-    any was in all {
-      (was.number, was.kind, was.glider, was.at, was.paired_with)
-          == (now.number, now.kind, now.glider, now.at, now.paired_with)
-        and (now.kind is :takeoff or now == was)
-    }
+    any was in all { is_made_from(now, was) }
   }
 }
 
@@ -230,8 +234,8 @@ pub proof fn loses_nothing(all: [Movement]) {
   }
 
   claim every was in all {
-    if was.kind is :takeoff {
-      any now in folded(all) { now.kind is :takeoff and now.stands_for(was.number) }
+    if was.is_launch() {
+      any now in folded(all) { now.is_launch() and now.stands_for(was.number) }
     }
   }
 }
@@ -241,15 +245,15 @@ pub proof fn hides_no_launch(all: [Movement]) {
   require are_entries(all)
   claim every one in folded(all) {
     every other in folded(all) {
-      if one.tow is some(tow) and other.stands_for(tow.number) { one == other }
+      if one.aerotow() is some(tow) and other.stands_for(tow.number) { one == other }
     }
   }
 
   claim every now in folded(all) {
-    if now.tow is some(kept) {
+    if now.aerotow() is some(kept) {
       any tow in all {
-        tow.tow == kept and tow.number == kept.number and every landing in all {
-          landing.kind is :takeoff or landing.at < now.at or landing.at >= tow.at
+        tow.kind == :tow(kept) and tow.number == kept.number and every landing in all {
+          landing.is_launch() or landing.at < now.at or landing.at >= tow.at
         }
       }
     }
@@ -260,8 +264,10 @@ pub proof fn hides_no_launch(all: [Movement]) {
 // `before`.
 pub spec fn has_no_new_join(before: [Movement], after: [Movement]) -> Bool {
   every now in after {
-    if now.tow is some(tow) and tow.number != now.number {
-      any was in before { was.number == now.number and was.tow?.number == tow.number }
+    if now.kind is :towed_takeoff(tow) {
+      any was in before {
+        was.number == now.number and was.kind is :towed_takeoff(same) and same.number == tow.number
+      }
     }
   }
 }
@@ -269,10 +275,6 @@ pub spec fn has_no_new_join(before: [Movement], after: [Movement]) -> Bool {
 pub fn gains_a_join(before: [Movement], after: [Movement]) -> Bool {
   claim result == not has_no_new_join(before, after)
 
-  known = Set.of(before.map(was => (was.number, was.tow?.number)))
-  after.any(now => {
-    now.tow is some(tow)
-      and tow.number != now.number
-      and not known.has((now.number, some(tow.number)))
-  })
+  known = Set.of(before.map(was => (was.number, was.joined_tow())))
+  after.any(now => now.kind is :towed_takeoff(_) and not known.has((now.number, now.joined_tow())))
 }

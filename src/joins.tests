@@ -5,13 +5,7 @@ import ./samples { at }
 // "1+2" is takeoff 1 joined by tow 2, and "3" is a movement that stands alone.
 fn summary(movements: [Movement]) -> Text {
   fold_in(numbered(movements))
-    .map(one => {
-      if one.tow is some(tow) and tow.number != one.number {
-        "{one.number}+{tow.number}"
-      } else {
-        "{one.number}"
-      }
-    })
+    .map(one => if one.joined_tow() is some(tow) { "{one.number}+{tow}" } else { "{one.number}" })
     .join(" ")
 }
 
@@ -47,7 +41,7 @@ test "nothing joins if it fits two" {
 
 // The rule as README.md words it, slowly: it compares every pair, and sorts nothing.
 fn model_fits(all: [Movement], takeoff: Movement, tow: Movement) -> Bool {
-  if takeoff.kind is :landing or takeoff.tow is not none or tow.tow is none { return false }
+  if takeoff.kind is not :takeoff or tow.kind is not :tow(_) { return false }
   (early, late) = (min(takeoff.at, tow.at), max(takeoff.at, tow.at))
   names = [takeoff, tow].filter_map(one => {
     one.pilot.map(pilot => unicode.nfd(unicode.upper(pilot.name.trim())).replace("I\u{307}", "I"))
@@ -80,7 +74,8 @@ test "every launch of up to four movements agrees with the model" {
     var expected = all.filter(tow => not all.any(takeoff => model_joins(all, takeoff, tow)))
     for edit takeoff in expected {
       tow = all.first_where(other => model_joins(all, takeoff, other)) else continue
-      takeoff.tow = tow.tow
+      :tow(aerotow) = tow.kind else panic("only a tow joins a takeoff")
+      takeoff.kind = :towed_takeoff(aerotow)
       if takeoff.pilot is none { takeoff.pilot = tow.pilot }
     }
 

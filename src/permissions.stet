@@ -19,7 +19,7 @@ pub fn objection_to_action(movements: Movements, entry: Entry) -> Refusal? {
     :takeoff(_) | :tow(_) | :landing(_) => false
     :correct(correction) => correction.glider is not none
     :withdraw(withdrawal) => movements.get(withdrawal.entry) is some(movement)
-      and movement.tow?.program != entry.sender.program
+      and not (movement.kind is :tow(tow) and tow.program == entry.sender.program)
     :pair(_) => true
   }
 

@@ -8,8 +8,7 @@ import ./steps { Step, Vocabulary }
 // Each join, as the numbers of its takeoff and its tow.
 fn joined(logbook: Book) -> List<(Int, Int)> {
   logbook.outcome().flights
-    .filter_map(flight => (flight.takeoff.number, try flight.takeoff.tow?.number))
-    .filter(((flight, towed)) => flight != towed)
+    .filter_map(flight => (flight.takeoff.number, try flight.takeoff.joined_tow()))
 }
 
 // Tries corrections to every movement, and compares each with what it does when a person sends it.

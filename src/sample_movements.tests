@@ -25,18 +25,17 @@ pub fn down(hour: Int, minute: Int, pilot: Text? = none) -> Movement {
 }
 
 pub fn towed(hour: Int, minute: Int, pilot: Text? = none) -> Movement {
-  Movement {
-    ..up(hour, minute, pilot),
-    program: "form",
-    tow: Aerotow { number: 0, program: "form", tug: "G-TUG", height: 2000 },
-  }
+  aerotow = Aerotow { number: 0, program: "form", tug: "G-TUG", height: 2000 }
+  Movement { ..movement(:tow(aerotow), at(hour, minute), pilot), program: "form" }
 }
 
 // Numbers them from 1, as if they had arrived in this order.
 pub fn numbered(movements: [Movement]) -> List<Movement> {
-  List.filled_by(movements.size, i => Movement {
-    ..movements[i],
-    number: i + 1,
-    tow: movements[i].tow.map(tow => Aerotow { ..tow, number: i + 1 }),
-  })
+  var all = copy movements
+  for i, edit one in all {
+    one.number = i + 1
+    if edit one.kind is :tow(tow) { tow.number = i + 1 }
+  }
+
+  all
 }

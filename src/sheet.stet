@@ -172,7 +172,7 @@ fn total_row(name: Str, lengths: [Int]) -> List<Text> {
 }
 
 fn tow_row(flight: Flight) -> List<Text>? {
-  tow = try flight.takeoff.tow
+  tow = try flight.takeoff.aerotow()
   row: List<Text> = [
     "{tow.number}",
     "{flight.takeoff.number}",
@@ -186,7 +186,10 @@ fn tow_row(flight: Flight) -> List<Text>? {
 
 fn tug_rows(flown: [Flight]) -> List<List<Text>> {
   var by_tug = Map<Text, Int>()
-  for flight in flown { by_tug.increment(flight.takeoff.tow?.tug else continue) }
+  for flight in flown {
+    by_tug.increment(flight.takeoff.aerotow()?.tug else continue)
+  }
+
   by_tug.keys().sorted().map(tug => tug_row(tug, by_tug[tug]))
 }
 
@@ -195,7 +198,7 @@ fn tug_row(tug: Str, tows: Int) -> List<Text> { [tug, "{tows}"] }
 // The changes that were made on this day, to something that was first logged for this day, or to
 // one of its flights' tows.
 fn change_rows(all: [Entry], flown: [Flight], day: Day) -> List<List<Text>> {
-  tows = Set.of(flown.filter_map(flight => flight.takeoff.tow?.number))
+  tows = Set.of(flown.filter_map(flight => flight.takeoff.aerotow()?.number))
   var rows = List<List<Text>>()
   for position, entry in all {
     (number, verb, details) = match entry.request.action {

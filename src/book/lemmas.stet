@@ -27,13 +27,11 @@ proof fn untouched_glider_is_safe(before: Movements, after: Movements, glider: G
   flights.order_is_ignored(joins.folded(was), joins.folded(now))
 }
 
-// Whether a movement in `Book.joined` has its entry's time and pairing, and a landing is unchanged.
+// Whether a movement in `Book.joined` is one that the book has, but for a tow that has joined it.
 spec fn agrees_with_its_entry(logbook: Book, glider: Glider, now: Movement) -> Bool {
   now.glider == glider
     and logbook.movements.get(now.number) is some(was)
-    and (was.kind, was.glider, was.at, was.paired_with)
-      == (now.kind, now.glider, now.at, now.paired_with)
-    and (now.kind is :takeoff or now == was)
+    and joins.is_made_from(now, was)
 }
 
 // Whether a landing is still in `Book.joined`, or a takeoff or a tow is part of a launch there.
@@ -42,14 +40,14 @@ spec fn survives_joining(logbook: Book, was: Movement) -> Bool {
   if was.kind is :landing {
     own.has(was)
   } else {
-    any now in own { now.kind is :takeoff and now.stands_for(was.number) }
+    any now in own { now.is_launch() and now.stands_for(was.number) }
   }
 }
 
 spec fn has_each_tow_once(joined: [Movement]) -> Bool {
   every one in joined {
     every other in joined {
-      if one.tow is some(tow) and other.stands_for(tow.number) { one == other }
+      if one.aerotow() is some(tow) and other.stands_for(tow.number) { one == other }
     }
   }
 }
@@ -57,9 +55,9 @@ spec fn has_each_tow_once(joined: [Movement]) -> Bool {
 // Whether the flight's tow, if it has one, is in the book for the same glider, and is no later than
 // the flight's landing.
 spec fn agrees_with_its_tow(logbook: Book, flight: Flight) -> Bool {
-  if flight.takeoff.tow is some(kept) {
+  if flight.takeoff.aerotow() is some(kept) {
     logbook.movements.get(kept.number) is some(tow)
-      and tow.tow == kept
+      and tow.kind == :tow(kept)
       and tow.glider == flight.takeoff.glider
       and if flight.landing is some(landing) { landing.at >= tow.at }
   }

@@ -32,7 +32,7 @@ pub spec fn Book.is_match(self, takeoff: Movement, landing: Movement) -> Bool {
 pub fn Book.outcome(self) -> Outcome {
   // Every takeoff and every tow that stands is in a flight.
   claim every _, takeoff in @movements {
-    if takeoff.kind is :takeoff {
+    if takeoff.is_launch() {
       any flight in result.flights { flight.takeoff.stands_for(takeoff.number) }
     }
   }
@@ -40,16 +40,16 @@ pub fn Book.outcome(self) -> Outcome {
   // The harm: a tow is in no second flight, and no landing before it closes its own.
   claim every one in result.flights {
     every other in result.flights {
-      if one.takeoff.tow is some(tow) and other.takeoff.tow?.number == tow.number {
+      if one.takeoff.aerotow() is some(tow) and other.takeoff.aerotow()?.number == tow.number {
         one.takeoff == other.takeoff
       }
     }
   }
 
   claim every flight in result.flights {
-    if flight.takeoff.tow is some(kept) {
+    if flight.takeoff.aerotow() is some(kept) {
       @movements.get(kept.number) is some(tow)
-        and tow.tow == kept
+        and tow.kind == :tow(kept)
         and tow.glider == flight.takeoff.glider
         and if flight.landing is some(landing) { landing.at >= tow.at }
     }
@@ -58,7 +58,7 @@ pub fn Book.outcome(self) -> Outcome {
   // Nor is a withdrawn tow in any flight, where the treasurer's list would find it.
   claim every entry in @entries {
     if entry.request.action is :withdraw(withdrawal) {
-      every flight in result.flights { flight.takeoff.tow?.number != withdrawal.entry }
+      every flight in result.flights { flight.takeoff.aerotow()?.number != withdrawal.entry }
     }
   }
 
@@ -83,7 +83,7 @@ pub fn Book.outcome(self) -> Outcome {
 
   // Nothing is made up.
   claim every flight in result.flights {
-    flight.takeoff.kind is :takeoff
+    flight.takeoff.is_launch()
       and @joined(flight.takeoff.glider).has(flight.takeoff)
       and if flight.landing is some(landing) { @movements.get(landing.number) == landing }
   }
@@ -165,7 +165,7 @@ pub fn Book.outcome(self) -> Outcome {
   }
 
   prove every _, takeoff in @movements {
-    if takeoff.kind is :takeoff {
+    if takeoff.is_launch() {
       any flight in gliders.outcome(@movements, takeoff.glider).flights {
         flight.takeoff.stands_for(takeoff.number)
       }

@@ -8,7 +8,7 @@ spec fn Book.could_have_taken(self, entry: Entry) -> Bool {
     :takeoff(_) | :tow(_) | :landing(_) => true
     :correct(change) => @movements.has(change.entry)
       and ((change.tug is none and change.height is none)
-        or @movements[change.entry].tow is not none)
+        or @movements[change.entry].kind is :tow(_))
       and if change.glider is none {
         change.at is not none
           or change.pilot is not none
@@ -22,7 +22,7 @@ spec fn Book.could_have_taken(self, entry: Entry) -> Bool {
     :pair(pairing) => is_person
       and @movements.get(pairing.takeoff) is some(takeoff)
       and @movements.get(pairing.landing) is some(landing)
-      and takeoff.kind is :takeoff
+      and takeoff.is_launch()
       and landing.kind is :landing
       and takeoff.glider == landing.glider
       and takeoff.at <= landing.at
