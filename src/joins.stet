@@ -88,6 +88,9 @@ fn fold_each(movements: [Movement]) -> List<Movement> {
   claim result == folded(movements)
 
   timelines = Timelines.new(movements)
+
+  // This step makes the proof quick and steady.
+  prove every movement in movements { timelines.fold(movement) == what_stands(movements, movement) }
   movements.filter_map(movement => timelines.fold(movement))
 }
 
