@@ -66,21 +66,25 @@ type Timelines {
   }
 
 fn Timelines.new(all: [Movement]) -> Timelines {
-  in_order = all.sorted_by(movement => movement.at)
   Timelines {
     all,
-    takeoffs: in_order.filter(movement => movement.kind is :takeoff),
-    tows: in_order.filter(movement => movement.kind is :tow(_)),
-    landings: in_order.filter(movement => movement.kind is :landing),
+    takeoffs: by_time(all.filter(movement => movement.kind is :takeoff)),
+    tows: by_time(all.filter(movement => movement.kind is :tow(_))),
+    landings: by_time(all.filter(movement => movement.kind is :landing)),
   }
 }
 
+fn by_time(take movements: List<Movement>) -> List<Movement> {
+  movements.sort_by(movement => movement.at)
+  movements
+}
+
 // Takes one glider's movements, in any order.
-pub fn fold_in(movements: [Movement]) -> List<Movement> {
-  claim result == folded(movements)
+pub fn fold_in(take movements: List<Movement>) -> List<Movement> {
+  claim result == folded(old movements)
 
   // Without tows there's nothing to sort.
-  if movements.all(movement => movement.kind is not :tow(_)) { return copy movements }
+  if movements.all(movement => movement.kind is not :tow(_)) { return movements }
   fold_each(movements)
 }
 
