@@ -59,6 +59,7 @@ spec fn agrees_with_its_tow(logbook: Book, flight: Flight) -> Bool {
     logbook.movements.get(kept.number) is some(tow)
       and tow.kind == :tow(kept)
       and tow.glider == flight.takeoff.glider
+      and flight.takeoff.stands_for(kept.number)
       and if flight.landing is some(landing) { landing.at >= tow.at }
   }
 }
