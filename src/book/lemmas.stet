@@ -102,7 +102,6 @@ proof fn each_flight_agrees_with_its_tow(logbook: Book, flight: Flight) {
 
   glider = flight.takeoff.glider
   has_its_entries(logbook, glider)
-  each_glider_has_its_own(logbook, glider)
   joins.hides_no_launch(logbook.movements_of(glider))
   prove if flight.landing is some(landing) {
     landing.at >= flight.takeoff.at and logbook.movements_of(glider).has(landing)
